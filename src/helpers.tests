@@ -1,0 +1,25 @@
+import ./circle { Period, ServerId, Term }
+import ./signing { Key, Tally }
+import ./statements { Game, Handover, Outcome, Verdict }
+
+// A term of committee 0.
+pub fn term(start: Period, take members: List<ServerId>) -> Term {
+  Term { committee: 0, start, members: Frozen.of(members) }
+}
+
+pub fn handover(outgoing: Term, take successor: Term) -> Handover {
+  Handover { outgoing_start: outgoing.start, successor }
+}
+
+// The first game of committee 0 in that period.
+pub fn game_in(period: Period) -> Game { Game { number: 1, period, committee: 0 } }
+
+pub fn verdict(signed_in: Term, period: Period, outcome: Outcome) -> Verdict {
+  Verdict { game: game_in(period), outcome, term_start: signed_in.start }
+}
+
+pub fn signed_by<T: Equal + Copy>(signers: [ServerId], voters: Term, statement: T) -> Tally<T> {
+  var tally = Tally.new(voters, statement)
+  for signer in signers { tally.add(Key.issue(signer).sign(statement)) }
+  tally
+}

@@ -1,0 +1,121 @@
+// One committee's certified history: its chain of handovers, and the results that it endorsed. A
+// ledger trusts only its founders. It never sees the circle, and takes all else from certificates.
+import ./circle { Period, ServerId, Term }
+import ./signing { Tally, is_endorsed }
+import ./statements { Game, Handover, Verdict }
+
+pub type Ledger {
+  pub readonly terms: List<Term>,
+  pub readonly handovers: List<Tally<Handover>>,  // handovers[i] leads from terms[i] to the next
+  pub readonly results: Map<Game, Tally<Verdict>>,
+  pub readonly last_result_period: Period,
+}
+  claim @terms.size == @handovers.size + 1 and @terms[0].start == 0
+
+  // Each term after the founders' was named by more than two thirds of the term before it.
+  claim every i, certificate in @handovers {
+    is_endorsed(@terms[i].members, certificate.signers)
+      and certificate.statement.outgoing_start == @terms[i].start
+      and certificate.statement.successor == @terms[i + 1]
+      and @terms[i + 1].committee == @terms[i].committee
+      and @terms[i + 1].start > @terms[i].start
+  }
+
+  // Each result was endorsed by more than two thirds of the game's committee in the game's period.
+  claim every game, certificate in @results {
+    certificate.statement.game == game
+      and certificate.term.committee == game.committee
+      and serves_in(@terms, certificate.term, game.period)
+      and is_endorsed(certificate.term.members, certificate.signers)
+  }
+
+  claim every game, _ in @results { game.period <= @last_result_period }
+
+// `term` is in the chain, has begun by `period`, and hasn't been succeeded by then.
+spec fn serves_in(terms: [Term], term: Term, period: Period) -> Bool {
+  terms.has(term)
+    and term.start <= period
+    and every other in terms { other.start <= term.start or other.start > period }
+}
+
+pub fn Ledger.new(take founders: Term) -> Ledger {
+  require founders.start == 0
+  claim result.terms == [founders] and result.results.is_empty()
+
+  Ledger { terms: [founders], handovers: [], results: Map(), last_result_period: 0 }
+}
+
+pub fn Ledger.latest_term(self) -> read Term { @terms[@terms.size - 1] }
+
+// The position in `terms` of the term that serves in `period`, as far as this ledger knows. It's
+// also the number of handovers that lead to that term.
+pub fn Ledger.find_term(self, period: Period) -> Size {
+  claim result < @terms.size and serves_in(@terms, @terms[result], period)
+
+  @terms.find_last_where(term => term.start <= period) else panic("the founders begin in period 0")
+}
+
+// Extends the chain, if the certificate is the latest term's. A handover can't be backdated to a
+// period that already has a result, since that would change whose result it is.
+pub fn Ledger.add_handover(edit self, certificate: Tally<Handover>) -> ignorable Bool {
+  claim @terms == if result { old @terms + [certificate.statement.successor] } else { old @terms }
+  claim identical(@results, old @results)
+
+  successor = certificate.statement.successor
+  is_valid = certificate.is_certified()
+    and certificate.term == @latest_term()
+    and certificate.statement.outgoing_start == certificate.term.start
+    and successor.committee == certificate.term.committee
+    and successor.start > max(certificate.term.start, @last_result_period)
+  if not is_valid { return false }
+  @terms.push(successor)
+  @handovers.push(certificate)
+  true
+}
+
+// Records a game's result, if the certificate is from the term that serves in the game's period.
+pub fn Ledger.add_result(edit self, certificate: Tally<Verdict>) -> ignorable Bool {
+  claim @terms == old @terms
+  claim if result { @results.get(certificate.statement.game) == certificate }
+
+  // A result that's recorded never changes.
+  claim every game, recorded in old @results { @results.get(game) == recorded }
+
+  game = certificate.statement.game
+  is_valid = certificate.is_certified()
+    and certificate.term == @terms[@find_term(game.period)]
+    and certificate.statement.term_start == certificate.term.start
+    and game.committee == certificate.term.committee
+    and not @results.has(game)
+  if not is_valid { return false }
+  @results[game] = certificate
+  @last_result_period = max(@last_result_period, game.period)
+  true
+}
+
+// Whatever colluders sign, they can't put a false term or a false result in the ledger of a
+// committee that's never compromised, so long as honest servers sign only what's true.
+pub proof fn colluders_forge_nothing(
+  ledger: Ledger,
+  colluders: [ServerId],
+  true_terms: [Term],
+  true_verdicts: [Verdict],
+) {
+  require true_terms.has(ledger.terms[0])
+  require every term in true_terms {
+    3 * term.members.count(member => colluders.has(member)) < term.members.size
+  }
+
+  require every certificate in ledger.handovers {
+    true_terms.has(certificate.statement.successor)
+      or every signer in certificate.signers { colluders.has(signer) }
+  }
+
+  require every _, certificate in ledger.results {
+    true_verdicts.has(certificate.statement)
+      or every signer in certificate.signers { colluders.has(signer) }
+  }
+
+  claim every term in ledger.terms { true_terms.has(term) }
+  claim every _, certificate in ledger.results { true_verdicts.has(certificate.statement) }
+}
