@@ -7,6 +7,11 @@ pub fn term(start: Period, take members: List<ServerId>) -> Term {
   Term { committee: 0, start, members: Frozen.of(members) }
 }
 
+// Three successive terms. Any three members of one are a quorum.
+pub fn first() -> Term { term(0, [0, 1, 2, 3]) }
+pub fn second() -> Term { term(5, [1, 2, 3, 4]) }
+pub fn third() -> Term { term(9, [2, 3, 4, 5]) }
+
 pub fn handover(outgoing: Term, take successor: Term) -> Handover {
   Handover { outgoing_start: outgoing.start, successor }
 }

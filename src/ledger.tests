@@ -1,8 +1,4 @@
-import ./helpers { game_in, handover, signed_by, term, verdict }
-
-fn first() -> Term { term(0, [0, 1, 2, 3]) }
-fn second() -> Term { term(5, [1, 2, 3, 4]) }
-fn third() -> Term { term(9, [2, 3, 4, 5]) }
+import ./helpers { first, game_in, handover, second, signed_by, term, third, verdict }
 
 fn ledger_of_two_terms() -> Ledger {
   var ledger = Ledger.new(first())
