@@ -1,5 +1,23 @@
 // Everything that travels over the network.
+import ./circle { Join, ServerId }
 import ./signing { Signature }
-import ./statements { Handover, Verdict }
+import ./statements { Game, Handover, Outcome, Verdict }
+
+// Joins and reports aren't signed. Only the simulator sends them, and servers trust it.
+pub type ServerMessage =
+  | join(Join)
+  | report(Game, Outcome)  // how a game ended, from its players
+  | handover(Signature<Handover>)
 
 pub type ArchiveMessage = handover(Signature<Handover>) | verdict(Signature<Verdict>)
+
+pub type Letter = to_server(ServerId, ServerMessage) | to_archive(ArchiveMessage)
+
+// A signature on a handover goes to each incoming member, and to the archive.
+pub fn publish_handover(signature: Signature<Handover>, edit outbox: List<Letter>) {
+  for member in signature.statement.successor.members {
+    outbox.push(:to_server(member, :handover(signature)))
+  }
+
+  outbox.push(:to_archive(:handover(signature)))
+}
