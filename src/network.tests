@@ -1,0 +1,44 @@
+// Sends the numbers below `count`, and returns each arrival with its time.
+fn carry(edit network: Network<Int>, count: Size) -> List<(Time, Int)> {
+  for message in 0..count { network.send(message) }
+  var arrived = List<(Time, Int)>()
+  while network.next_arrivals(Int.max_value()) is some(messages) {
+    for message in messages { arrived.push((network.now, message)) }
+  }
+
+  arrived
+}
+
+test "every message arrives, and every transmission is accounted for" (
+  conditions: Conditions,
+  seed: u64,
+) {
+  var network = Network.new<Int>(conditions, random.new(seed))
+  arrived = carry(edit network, 5)
+  expect Set.of(arrived.map(arrival => arrival.1)) == Set.of([0, 1, 2, 3, 4])
+  expect arrived.map(arrival => arrival.0).is_sorted() and network.is_idle()
+  expect arrived.size == 5 + network.traffic.repeated
+  expect network.traffic.sent == arrived.size + network.traffic.lost
+}
+
+test "without loss, messages come once, within the delay, and out of order" {
+  var network = Network.new<Int>(Conditions { max_delay: 10, loss: 0 }, random.new(1))
+  arrived = carry(edit network, 200)
+  expect network.traffic == Traffic { sent: 200 }
+  expect arrived[0].0 == 1 and arrived[199].0 == 10
+  expect not arrived.map(arrival => arrival.1).is_sorted()
+}
+
+test "at a loss of half, a message takes four tries and arrives twice, on average" {
+  var network = Network.new<Int>(Conditions { max_delay: 10, loss: 50 }, random.new(1))
+  expect 1900 <= carry(edit network, 1000).size <= 2100
+  expect 3800 <= network.traffic.sent <= 4200
+}
+
+test "nothing is delivered past the deadline" {
+  var network = Network.new<Int>(Conditions { max_delay: 1, loss: 0 }, random.new(1))
+  expect network.next_arrivals(50) is none and network.now == 50
+  network.send(7)
+  expect network.next_arrivals(50) is none
+  expect network.next_arrivals(51) == [7]
+}
