@@ -1,0 +1,62 @@
+// How dishonest each committee is, and has been. Only the simulator can know this.
+import ./circle { Period, ServerId }
+
+pub data Share { dishonest: Size, members: Size } where dishonest <= members
+
+// The colluders are the servers numbered below `colluders`.
+pub fn Share.among(members: [ServerId], colluders: Size) -> Share {
+  Share { dishonest: members.count(member => member < colluders), members: members.size }
+}
+
+pub fn Share.is_compromised(self) -> Bool {
+  // A committee is safe if it has no colluder, or more than two honest members for each.
+  claim result == not (@dishonest == 0 or @members - @dishonest > 2 * @dishonest)
+
+  @members > 0 and 3 * @dishonest >= @members
+}
+
+// Compares the fractions exactly. An empty committee's share is zero.
+pub fn Share.exceeds(self, other: Share) -> Bool {
+  i128(@dishonest) * max(other.members, 1) > i128(other.dishonest) * max(@members, 1)
+}
+
+// What one committee's shares have come to, over every period so far.
+pub type Watch {
+  pub readonly period: Period,
+  pub readonly worst: Share,
+  pub readonly worst_in: Period,
+  pub readonly compromised_in: Period?,
+  history: ProofOnly<List<Share>>,  // by period
+}
+  claim @history.size == @period + 1
+  claim @worst_in <= @period and @history[@worst_in] == @worst
+  claim every share in @history {
+    share.dishonest * max(@worst.members, 1) <= @worst.dishonest * share.members
+  }
+  claim @compromised_in == @history.find_where(share => share.is_compromised())
+
+pub fn Watch.new(founders: Share) -> Watch {
+  claim result.history == [founders]
+
+  Watch {
+    period: 0,
+    worst: founders,
+    worst_in: 0,
+    compromised_in: if founders.is_compromised() { 0 } else { none },
+    history: proof_only([founders]),
+  }
+}
+
+// Takes the share of the next period.
+pub fn Watch.observe(edit self, share: Share) {
+  claim @history == old @history + [share]
+
+  @period += 1
+  @history = proof_only(@history + [share])
+  if share.exceeds(@worst) {
+    @worst = share
+    @worst_in = @period
+  }
+
+  if @compromised_in is none and share.is_compromised() { @compromised_in = @period }
+}
