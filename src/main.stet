@@ -2,6 +2,7 @@
 import cli
 import io
 import ./circle { Divisions, Layout, Rule, max_regions }
+import ./coalition { Tactic }
 import ./network { Conditions, Delay, LossPercent }
 import ./report
 import ./simulation { Scenario }
@@ -12,6 +13,9 @@ data Options {
   committees: Divisions = 16,  // how many committees the circle is divided into
   regions: Divisions = 16,     // how many regions each committee has; a newcomer empties one
   rule: Rule = :cuckoo,        // whether a newcomer displaces its neighbors
+  colluders: u32 = 40,         // how many of the founders collude
+  tactic: Tactic = :lie,       // what the colluders sign
+  rejoins: u32 = 600,          // how many times a colluder leaves and joins again, if there are any
   newcomers: u32 = 20,         // how many honest servers join later
   games: u32 = 1,              // how many games end in each period
   period: u32 = 100,           // the milliseconds from one join to the next
@@ -20,14 +24,18 @@ data Options {
   seed: u64 = 1,               // the same seed and options give the same run
 }
   where committees <= servers, "--committees is more than --servers",
+    colluders <= servers, "--colluders is more than --servers",
     committees * regions <= max_regions, "--committees times --regions is more than 2^31"
 
-Options is cli.Cli { rule as "--rule" }
+Options is cli.Cli { rule as "--rule", tactic as "--tactic" }
 
 fn Options.scenario(self) -> Scenario {
   Scenario {
     layout: Layout { committees: @committees, regions_per_committee: @regions, rule: @rule },
     founders: @servers,
+    colluders: @colluders,
+    tactic: @tactic,
+    rejoins: if @colluders == 0 { 0 } else { @rejoins },
     newcomers: @newcomers,
     games_per_period: @games,
     period_length: @period,

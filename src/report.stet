@@ -1,50 +1,83 @@
 // Words what happened in a simulation.
 import unicode
 import ./circle { Committee }
-import ./simulation { Played, Simulation }
+import ./shares { Share }
+import ./simulation { Played, Scenario, Simulation }
 
 // How the archive's result compares with the game that was played.
-type Fate = certified | forged | undecided
+table Fate  | label: Str {
+  genuine   | "true"
+  forged    | "forged"
+  undecided | "undecided"
+}
 
 fn fate_of(run: Simulation, played: Played) -> Fate {
   recorded = run.archive.outcome_of(played.game) else return :undecided
-  if recorded == played.outcome { :certified } else { :forged }
+  if recorded == played.outcome { :genuine } else { :forged }
 }
 
 pub fn summary(run: Simulation) -> Text {
-  "{heading(run)}\n\n{committee_table(run)}\n{totals(run)}"
+  "{heading(run.scenario)}\n{committee_table(run)}\n{totals(run)}"
 }
 
-fn heading(run: Simulation) -> Text {
-  scenario = run.scenario
-  "{scenario.founders.with_noun("founder", "founders")} in "
-    + "{scenario.layout.committees.with_noun("committee", "committees")}, "
-    + "{scenario.layout.rule.name} rule, seed {scenario.seed}\n"
-    + run.circle.period.with_noun("join", "joins")
+fn heading(scenario: Scenario) -> Text {
+  founders = scenario.founders.with_noun("founder", "founders")
+  committees = scenario.layout.committees.with_noun("committee", "committees")
+  colluders = scenario.colluders.with_noun("colluder", "colluders")
+  rejoins = Int(scenario.rejoins).with_noun("rejoin", "rejoins")
+  newcomers = Int(scenario.newcomers).with_noun("honest newcomer", "honest newcomers")
+  "{founders} in {committees}, {scenario.layout.rule.name} rule, seed {scenario.seed}\n"
+    + "{colluders} ({scenario.tactic.name}), {rejoins}, {newcomers}\n"
 }
 
 fn committee_table(run: Simulation) -> Text {
-  fates = run.played.map(played => (played.game.committee, fate_of(run, played)))
-  var rows: List<List<Text>> = [["committee", "size", "handovers", "true", "forged", "undecided"]]
-  for committee, ledger in run.archive.ledgers {
-    var row: List<Text> = [
+  titles: List<Text> = ["committee", "size", "handovers", "worst share", "in period"]
+  var rows: List<List<Text>> = [titles + Fate.all.map(fate => "{fate.label}") + ["status"]]
+  for committee, watch in run.watches {
+    figures: List<Text> = [
       "{committee}",
       "{run.circle.members(committee).size}",
-      "{ledger.handovers.size}",
+      "{run.archive.ledgers[committee].handovers.size}",
+      describe(watch.worst),
+      "{watch.worst_in}",
     ]
-    for fate in Fate.all { row.push("{fates.count(pair => pair == (committee, fate))}") }
-    rows.push(row)
+    games = run.played.filter(played => played.game.committee == committee)
+    counts = Fate.all.map(fate => "{games.count(played => fate_of(run, played) == fate)}")
+    rows.push(figures + counts + [status(run, committee)])
   }
 
-  unicode.format_table(rows, List.filled(rows[0].size, unicode.Align.right))
+  unicode.format_table(rows, List.filled(titles.size + Fate.all.size, unicode.Align.right))
+}
+
+// The percentage is rounded down, so that it never overstates a share.
+fn describe(share: Share) -> Text {
+  per_mille = 1000 * share.dishonest / max(share.members, 1)
+  "{share.dishonest}/{share.members} = {"{per_mille / 10}.{per_mille % 10}".pad_start(4)}%"
+}
+
+fn status(run: Simulation, committee: Committee) -> Text {
+  health = if run.watches[committee].compromised_in is some(period) {
+    "COMPROMISED in period {period}"
+  } else {
+    "sound"
+  }
+
+  // Every message has arrived by now, so a chain that's behind will never catch up.
+  certified = run.archive.ledgers[committee].latest_term()
+  if certified == run.circle.term(committee) {
+    health
+  } else {
+    "{health}, stalled after the term of period {certified.start}"
+  }
 }
 
 fn totals(run: Simulation) -> Text {
-  fates = run.played.map(played => fate_of(run, played))
+  compromised = run.watches.count(watch => watch.compromised_in is not none)
+  results =
+    Fate.all.map(fate => "{run.played.count(played => fate_of(run, played) == fate)} {fate.label}")
   traffic = run.network.traffic
-  "results: {fates.count(fate => fate == :certified)} true, "
-    + "{fates.count(fate => fate == :forged)} forged, "
-    + "{fates.count(fate => fate == :undecided)} undecided\n"
+  "compromised: {compromised} of {run.watches.size.with_noun("committee", "committees")}\n"
+    + "results: {results.join(", ")}\n"
     + "network: {traffic.sent} sent, {traffic.lost} lost, {traffic.repeated} repeated, "
     + "in {run.network.now} ms\n"
 }

@@ -4,21 +4,26 @@
 import random
 import ./archive { Archive }
 import ./circle { Circle, Divisions, Join, Layout, ServerId }
+import ./coalition { Coalition, Tactic }
 import ./messages { Letter }
 import ./network { Conditions, Network, Time }
 import ./server { Server }
+import ./shares { Share, Watch }
 import ./signing { Key }
 import ./statements { Game, Outcome }
 
 pub data Scenario {
   layout: Layout,
   founders: Divisions,
-  newcomers: u32,
+  colluders: Size,  // of the founders
+  tactic: Tactic,
+  rejoins: u32,    // by colluders
+  newcomers: u32,  // who are all honest
   games_per_period: u32,
   period_length: u32,  // in milliseconds
   conditions: Conditions,
   seed: u64,
-} where layout.committees <= founders
+} where layout.committees <= founders, colluders <= founders, colluders > 0 or rejoins == 0
 
 pub data Played { game: Game, outcome: Outcome }
 
@@ -28,7 +33,9 @@ pub type Simulation {
   pub readonly played: List<Played> = [],
   pub readonly archive: Archive,
   pub readonly network: Network<Letter>,
-  servers: List<Server>,
+  pub readonly watches: List<Watch>,  // by committee
+  coalition: Coalition,
+  honest: List<Server>,  // in the order of their ids, which follow the colluders'
   // Each has its own stream, so that changing the games or the network doesn't change the joins.
   beacon: random.Rng,
   players: random.Rng,
@@ -38,9 +45,16 @@ pub type Simulation {
 pub fn run(scenario: Scenario) -> Simulation {
   var simulation = Simulation.new(scenario)
   simulation.play_games()
-  for _ in 0..scenario.newcomers {
+  var newcomers_left = Int(scenario.newcomers)
+  for joins_left in reverse 1..=Int(scenario.newcomers) + scenario.rejoins {
     simulation.deliver_until(simulation.network.now + scenario.period_length)
-    simulation.admit_newcomer()
+    if simulation.beacon.below(joins_left) < newcomers_left {
+      newcomers_left -= 1
+      simulation.admit_newcomer()
+    } else {
+      simulation.readmit_colluder()
+    }
+
     simulation.play_games()
   }
 
@@ -51,29 +65,58 @@ pub fn run(scenario: Scenario) -> Simulation {
 fn Simulation.new(scenario: Scenario) -> Simulation {
   var beacon = random.stream(scenario.seed, 0)
   circle = Circle.found(scenario.layout, scenario.founders, edit beacon)
+  founders = List.filled_by(scenario.layout.committees, committee => circle.term(committee))
+  var honest = List<Server>()
+  for id in scenario.colluders..scenario.founders {
+    honest.push(Server.founder(Key.issue(id), circle))
+  }
+
   Simulation {
     scenario,
     circle,
-    archive: Archive.new(
-      List.filled_by(scenario.layout.committees, committee => circle.term(committee))
-    ),
+    archive: Archive.new(founders),
     network: Network.new<Letter>(scenario.conditions, random.stream(scenario.seed, 2)),
-    servers: List.filled_by(scenario.founders, id => Server.founder(Key.issue(id), circle)),
+    watches: shares_of(circle, scenario.colluders).map(share => Watch.new(share)),
+    coalition: Coalition.new(
+      scenario.tactic,
+      List.filled_by(scenario.colluders, id => Key.issue(id)),
+    ),
+    honest,
     beacon,
     players: random.stream(scenario.seed, 1),
   }
 }
 
+fn shares_of(circle: Circle, colluders: Size) -> List<Share> {
+  List.filled_by(
+    circle.layout.committees,
+    committee => Share.among(circle.members(committee), colluders),
+  )
+}
+
 fn Simulation.admit_newcomer(edit self) {
   id = @circle.server_count()
-  @servers.push(Server.newcomer(Key.issue(id), @circle))
+  @honest.push(Server.newcomer(Key.issue(id), @circle))
   @begin_period(id)
+}
+
+fn Simulation.readmit_colluder(edit self) {
+  @begin_period(@coalition.next_to_rejoin(@circle, shares_of(@circle, @scenario.colluders)))
 }
 
 fn Simulation.begin_period(edit self, joiner: ServerId) {
   join = Join { period: @circle.period + 1, server: joiner, seed: @beacon.next() }
-  @circle = @circle.after(join)
-  for id in 0..@circle.server_count() { @network.send(:to_server(id, :join(join))) }
+  next = @circle.after(join)
+  var outbox = List.filled_by(next.server_count(), id => Letter.to_server(id, :join(join)))
+  for committee, share in shares_of(next, @scenario.colluders) {
+    @watches[committee].observe(share)
+    if next.has_new_term(committee) {
+      @coalition.answer_handover(@circle.term(committee), next.term(committee), edit outbox)
+    }
+  }
+
+  @circle = next
+  @send_all(outbox)
 }
 
 // Games go to the committees in turn.
@@ -83,8 +126,14 @@ fn Simulation.play_games(edit self) {
     game = Game { number: @played.size + 1, period: @circle.period, committee }
     outcome = Outcome.all[@players.below(Outcome.all.size)]
     @played.push(Played { game, outcome })
-    for id in @circle.members(committee) { @network.send(:to_server(id, :report(game, outcome))) }
+    var outbox = @circle.members(committee).map(id => Letter.to_server(id, :report(game, outcome)))
+    @coalition.answer_game(@circle, game, outcome, edit outbox)
+    @send_all(outbox)
   }
+}
+
+fn Simulation.send_all(edit self, letters: [Letter]) {
+  for letter in letters { @network.send(letter) }
 }
 
 fn Simulation.deliver_until(edit self, deadline: Time) {
@@ -97,11 +146,14 @@ fn Simulation.deliver_next(edit self, deadline: Time) -> ignorable Bool {
   var outbox = List<Letter>()
   for letter in take letters {
     match take letter {
-      :to_server(id, message) => @servers[id].receive(message, edit outbox)
+      // Colluders know everything already, so they don't read their letters.
+      :to_server(id, message) => if not @coalition.has(id) {
+        @honest[id - @scenario.colluders].receive(message, edit outbox)
+      }
       :to_archive(message) => @archive.receive(message)
     }
   }
 
-  for letter in outbox { @network.send(letter) }
+  @send_all(outbox)
   true
 }

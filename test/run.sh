@@ -7,7 +7,12 @@ expect_line() {
 }
 
 "$PROGRAM" > default
-expect_line default '^results: 21 true, 0 forged, 0 undecided$'
+expect_line default '^compromised: 0 of 16 committees$'
+expect_line default '^results: 621 true, 0 forged, 0 undecided$'
+
+# The same colluders succeed if newcomers displace nobody.
+"$PROGRAM" --rule random > random
+expect_line random '^compromised: 1 of 16 committees$'
 
 "$PROGRAM" > again
 diff default again

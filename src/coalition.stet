@@ -1,0 +1,68 @@
+// The colluders, who act as one. They see the whole circle and each game at once, and hold each
+// other's keys, but they can't sign for an honest server or foresee the shared randomness.
+import ./circle { Circle, ServerId, Term }
+import ./messages { Letter, publish_handover }
+import ./shares { Share }
+import ./signing { Key }
+import ./statements { Game, Handover, Outcome, Verdict }
+
+pub type Tactic =
+  | lie    // Endorse false results, but sign true handovers, so as to go on gaining seats.
+  | stall  // Sign nothing.
+
+pub type Coalition { tactic: Tactic, keys: List<Key> }
+
+// The colluders are servers 0, 1, 2 and so on, and `keys` has their keys in that order.
+pub fn Coalition.new(tactic: Tactic, take keys: List<Key>) -> Coalition {
+  Coalition { tactic, keys }
+}
+
+pub fn Coalition.has(self, server: ServerId) -> Bool { server < @keys.size }
+
+// They give up a seat where they're weakest, which gathers them where they're strongest. `shares`
+// has their share of each committee.
+pub fn Coalition.next_to_rejoin(self, circle: Circle, shares: [Share]) -> ServerId {
+  require @keys.size > 0
+
+  var weakest = 0
+  for server in 1..@keys.size {
+    if shares[circle.committee_of(weakest)].exceeds(shares[circle.committee_of(server)]) {
+      weakest = server
+    }
+  }
+
+  weakest
+}
+
+pub fn Coalition.answer_handover(self, outgoing: Term, successor: Term, edit outbox: List<Letter>) {
+  match @tactic {
+    :lie => @sign_handover(outgoing, successor, edit outbox)
+    :stall => {}
+  }
+}
+
+fn Coalition.sign_handover(self, outgoing: Term, successor: Term, edit outbox: List<Letter>) {
+  handover = Handover { outgoing_start: outgoing.start, successor }
+  for member in outgoing.members {
+    if @has(member) { publish_handover(@keys[member].sign(handover), edit outbox) }
+  }
+}
+
+// Liars all endorse the same false result, whether or not they're on the game's committee.
+pub fn Coalition.answer_game(
+  self,
+  circle: Circle,
+  game: Game,
+  outcome: Outcome,
+  edit outbox: List<Letter>,
+) {
+  if @tactic == :stall { return }
+  term_start = circle.term_starts[game.committee]
+  verdict = Verdict { game, outcome: falsified(outcome), term_start }
+  for key in @keys { outbox.push(:to_archive(:verdict(key.sign(verdict)))) }
+}
+
+table falsified(outcome: Outcome) -> Outcome {
+  :white_won           => :black_won
+  :black_won or :drawn => :white_won
+}
