@@ -16,7 +16,7 @@ type Pause { handover: Tally<Handover>, duties: List<Duty> = [] }
 
 pub type Server {
   key: Key,
-  circle: Circle,
+  pub readonly circle: Circle,
   // Oldest first. Past seats are kept because a game's report can arrive after its period.
   seats: List<Seat> = [],
   pauses: Map<Seat, Pause> = Map(),

@@ -29,7 +29,9 @@ pub data Played { game: Game, outcome: Outcome }
 
 pub type Simulation {
   pub readonly scenario: Scenario,
-  pub readonly circle: Circle,
+  pub readonly founding: Circle,
+  pub readonly joins: List<Join> = [],
+  pub readonly circle: Circle,  // what those joins have made of the founding
   pub readonly played: List<Played> = [],
   pub readonly archive: Archive,
   pub readonly network: Network<Letter>,
@@ -73,6 +75,7 @@ fn Simulation.new(scenario: Scenario) -> Simulation {
 
   Simulation {
     scenario,
+    founding: circle,
     circle,
     archive: Archive.new(founders),
     network: Network.new<Letter>(scenario.conditions, random.stream(scenario.seed, 2)),
@@ -115,6 +118,7 @@ fn Simulation.begin_period(edit self, joiner: ServerId) {
     }
   }
 
+  @joins.push(join)
   @circle = next
   @send_all(outbox)
 }
