@@ -1,16 +1,22 @@
 // The colluders, who act as one. They see the whole circle and each game at once, and hold each
 // other's keys, but they can't sign for an honest server or foresee the shared randomness.
-import ./circle { Circle, ServerId, Term }
+import ./circle { Circle, Committee, Period, ServerId, Term }
 import ./messages { Letter, publish_handover }
 import ./shares { Share }
-import ./signing { Key }
+import ./signing { Key, is_quorum }
 import ./statements { Game, Handover, Outcome, Verdict }
 
 pub type Tactic =
   | lie    // Endorse false results, but sign true handovers, so as to go on gaining seats.
   | stall  // Sign nothing.
+  | usurp  // Lie, and also try to hand each committee over to its colluders alone.
 
-pub type Coalition { tactic: Tactic, keys: List<Key> }
+pub type Coalition {
+  tactic: Tactic,
+  keys: List<Key>,
+  // When each committee that they've usurped began its false term, which they never hand over.
+  pub readonly usurped: Map<Committee, Period> = Map(),
+}
 
 // The colluders are servers 0, 1, 2 and so on, and `keys` has their keys in that order.
 pub fn Coalition.new(tactic: Tactic, take keys: List<Key>) -> Coalition {
@@ -34,10 +40,28 @@ pub fn Coalition.next_to_rejoin(self, circle: Circle, shares: [Share]) -> Server
   weakest
 }
 
-pub fn Coalition.answer_handover(self, outgoing: Term, successor: Term, edit outbox: List<Letter>) {
+pub fn Coalition.answer_handover(
+  edit self,
+  outgoing: Term,
+  successor: Term,
+  edit outbox: List<Letter>,
+) {
   match @tactic {
     :lie => @sign_handover(outgoing, successor, edit outbox)
     :stall => {}
+    :usurp => @try_to_usurp(outgoing, successor, edit outbox)
+  }
+}
+
+// Until they're a quorum by themselves, they sign both successors, which keeps the committee going.
+fn Coalition.try_to_usurp(edit self, outgoing: Term, successor: Term, edit outbox: List<Letter>) {
+  if @usurped.has(outgoing.committee) { return }
+  colluders = outgoing.members.filter(member => @has(member))
+  @sign_handover(outgoing, Term { ..successor, members: Frozen.of(colluders) }, edit outbox)
+  if is_quorum(colluders.size, outgoing.members.size) {
+    @usurped[outgoing.committee] = successor.start
+  } else {
+    @sign_handover(outgoing, successor, edit outbox)
   }
 }
 
@@ -57,7 +81,7 @@ pub fn Coalition.answer_game(
   edit outbox: List<Letter>,
 ) {
   if @tactic == :stall { return }
-  term_start = circle.term_starts[game.committee]
+  term_start = @usurped.get(game.committee) else circle.term_starts[game.committee]
   verdict = Verdict { game, outcome: falsified(outcome), term_start }
   for key in @keys { outbox.push(:to_archive(:verdict(key.sign(verdict)))) }
 }

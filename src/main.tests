@@ -51,6 +51,19 @@ test "a committee whose handover is withheld never votes again, though it recove
   })
 }
 
+test "colluders with over two thirds keep the committee, however many newcomers come"
+    with scenarios {
+  with_tool(() => {
+    options = "--servers 4 --committees 1 --rejoins 0 --newcomers 9 --tactic usurp"
+    output = run_command("{options} --colluders 3").stdout
+    expect output.contains("COMPROMISED in period 0, usurped in period 1\n")
+    expect output.contains("results: 0 true, 10 forged, 0 undecided\n")
+
+    // With only half, they hold up results until the third newcomer thins them out.
+    expect run_command("{options} --colluders 2").stdout.contains("7 true, 0 forged, 3 undecided\n")
+  })
+}
+
 test "options that make no sense are refused" with scenarios {
   (arguments, complaint) = each(
     ("--servers 3 --committees 4", "--committees is more than --servers"),

@@ -36,7 +36,7 @@ pub type Simulation {
   pub readonly archive: Archive,
   pub readonly network: Network<Letter>,
   pub readonly watches: List<Watch>,  // by committee
-  coalition: Coalition,
+  pub readonly coalition: Coalition,
   honest: List<Server>,  // in the order of their ids, which follow the colluders'
   // Each has its own stream, so that changing the games or the network doesn't change the joins.
   beacon: random.Rng,

@@ -54,14 +54,19 @@ fn is_over_two_thirds(part: Int, whole: Int) -> Bool { part > 2 * (whole - part)
 fn check_committee(run: Simulation, committee: Size, rosters: [Roster]) {
   tactic = run.scenario.tactic
   liars = rosters.map(roster => roster.count(server => server < run.scenario.colluders))
-  var chain: List<(Size, Roster)> = [(0, rosters[0])], is_stalled = false
+  var chain: List<(Size, Roster)> = [(0, rosters[0])], is_stalled = false, is_usurped = false
   var worst = 0.0, compromised_in: Int? = none
   for period, roster in rosters {
-    if period > 0 and roster != rosters[period - 1] {
+    if period > 0 and roster != rosters[period - 1] and not is_usurped {
       outgoing = rosters[period - 1].size
       signers = if tactic == :stall { outgoing - liars[period - 1] } else { outgoing }
       if not is_over_two_thirds(signers, outgoing) { is_stalled = true }
-      if not is_stalled { chain.push((period, roster)) }
+      is_usurped = tactic == :usurp and is_over_two_thirds(liars[period - 1], outgoing)
+      if is_usurped {
+        chain.push((period, rosters[period - 1].filter(server => server < run.scenario.colluders)))
+      } else if not is_stalled {
+        chain.push((period, roster))
+      }
     }
 
     honest = roster.size - liars[period]
@@ -73,12 +78,11 @@ fn check_committee(run: Simulation, committee: Size, rosters: [Roster]) {
     for played in run.played {
       if played.game.committee != committee or played.game.period != period { continue }
       recorded = run.archive.outcome_of(played.game)
-      if not is_stalled and is_over_two_thirds(honest, roster.size) {
-        expect recorded == played.outcome
-      } else if not is_stalled
-          and tactic != :stall
-          and is_over_two_thirds(liars[period], roster.size) {
+      is_captured = tactic != :stall and is_over_two_thirds(liars[period], roster.size)
+      if is_usurped or (is_captured and not is_stalled) {
         expect recorded is not none and recorded != played.outcome
+      } else if is_over_two_thirds(honest, roster.size) and not is_stalled {
+        expect recorded == played.outcome
       } else {
         expect recorded is none
       }
@@ -89,6 +93,7 @@ fn check_committee(run: Simulation, committee: Size, rosters: [Roster]) {
   }
 
   expect run.archive.ledgers[committee].terms.map(term => (term.start, term.members.value)) == chain
+  expect run.coalition.usurped.has(committee) == is_usurped
   watch = run.watches[committee]
   expect F64(watch.worst.dishonest) / F64(max(watch.worst.members, 1)) == worst
   expect (watch.worst.dishonest, watch.worst.members)
