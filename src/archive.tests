@@ -43,6 +43,14 @@ test "a result waits for the handover, even if its signers are a quorum of the t
   expect archive.outcome_of(game_in(5)) == :drawn
 }
 
+test "an earlier term can't decide a game that was played after its handover" {
+  archive = archive_after(
+    handover_votes([0, 1, 2], handover(first(), second()))
+      + verdict_votes([0, 1, 2, 3], verdict(first(), 5, :drawn))
+  )
+  expect archive.outcome_of(game_in(5)) is none
+}
+
 test "a split vote decides nothing" {
   archive = archive_after(
     verdict_votes([0, 1], verdict(first(), 0, :drawn))

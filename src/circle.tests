@@ -1,6 +1,8 @@
 const quarters = Layout { committees: 4, regions_per_committee: 2, rule: :cuckoo }
 
-fn founded(layout: Layout, founders: Divisions) -> Circle {
+type Founders = Int where 1 <= it <= 1000
+
+fn founded(layout: Layout, founders: Founders) -> Circle {
   var rng = random.new(1)
   Circle.found(layout, founders, edit rng)
 }
