@@ -3,9 +3,12 @@ import cli
 import io
 import ./circle { Divisions, Layout, Rule, max_regions }
 import ./coalition { Tactic }
+import ./history
 import ./network { Conditions, Delay, LossPercent }
 import ./report
 import ./simulation { Scenario }
+
+type GameNumber = Int where it >= 1
 
 // Simulates chess servers that certify results in committees, which every join reshuffles.
 data Options {
@@ -22,6 +25,8 @@ data Options {
   delay: Delay = 40,           // the most milliseconds that a message takes
   loss: LossPercent = 5,       // the percentage of messages that are lost and sent again
   seed: u64 = 1,               // the same seed and options give the same run
+  log: Bool,                   // also list every join and every game's result
+  trace: GameNumber?,          // also follow this game's result back through the handovers
 }
   where committees <= servers, "--committees is more than --servers",
     colluders <= servers, "--colluders is more than --servers",
@@ -46,8 +51,17 @@ fn Options.scenario(self) -> Scenario {
 
 fn main() -> u8 {
   options = cli.read<Options>("committees") catch e { return cli.report(e) }
-  run = simulation.run(options.scenario())
-  io.with_stdout(print => print(report.summary(run))) catch e {
+  scenario = options.scenario()
+  if options.trace is some(number) and number > scenario.game_count() {
+    return cli.report(cli.invalid("committees", "--trace is past the last game of the run"))
+  }
+
+  run = simulation.run(scenario)
+  var sections = List<Text>()
+  if options.log { sections.push(history.log(run)) }
+  if options.trace is some(number) { sections.push(history.trace(run, run.played[number - 1])) }
+  sections.push(report.summary(run))
+  io.with_stdout(print => print(sections.join("\n"))) catch e {
     return io.report(1, "committees: the report is incomplete: {e}")
   }
 

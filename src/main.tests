@@ -64,6 +64,60 @@ test "colluders with over two thirds keep the committee, however many newcomers 
   })
 }
 
+// The trace's changes lead from the founders to 0 2 3 5 6 12, which the endorsers are drawn from.
+test "the log, and a result traced to the founders" with scenarios {
+  with_tool(() => {
+    options = "--servers 12 --committees 2 --regions 3 --colluders 1 --rejoins 2 --newcomers 2"
+    expect run_command("{options} --log --trace 5").stdout == """
+      period 0: the founding
+        game 1 ended 1-0, and committee 0 certified it, by 5 of 6
+      period 1: colluder 0 lands in committee 0 and displaces 2; handovers due: 0 1
+        game 2 ended 1/2-1/2, and committee 1 certified it, by 5 of 6
+      period 2: colluder 0 lands in committee 1 and displaces 2; handovers due: 0 1
+        game 3 ended 1/2-1/2, and committee 0 certified it, by 5 of 7
+      period 3: newcomer 12 lands in committee 0 and displaces 5; handovers due: 0 1
+        game 4 ended 1-0, and committee 1 certified it, by 7 of 9
+      period 4: newcomer 13 lands in committee 1 and displaces 2; handovers due: 0 1
+        game 5 ended 0-1, and committee 0 certified it, by 5 of 6
+
+      period 0: committee 0 is founded by 1 2 5 6 8 10
+      period 1: handed over by 5 of 6; in: 0; out: 8
+      period 2: handed over by 5 of 6; in: 3 9; out: 0
+      period 3: handed over by 5 of 7; in: 12; out: 1 3 9 10
+      period 4: handed over by 3 of 4; in: 0 3; out: none
+      period 4: game 5 ended 0-1, and committee 0 certified it, by 5 of 6
+      endorsers: 2 3 5 6 12
+
+      12 founders in 2 committees, cuckoo rule, seed 1
+      1 colluder (lie), 2 rejoins, 2 honest newcomers
+
+      committee  size  handovers  worst share  in period  true  forged  undecided  status
+              0     6          4  1/6 = 16.6%          1     3       0          0  sound
+              1     8          4  1/5 = 20.0%          2     2       0          0  sound
+
+      compromised: 0 of 2 committees
+      results: 5 true, 0 forged, 0 undecided
+      network: 538 sent, 24 lost, 30 repeated, in 577 ms
+
+      """
+  })
+}
+
+test "a trace says when a result is forged or missing" with scenarios {
+  with_tool(() => {
+    options = "--servers 4 --committees 1 --rejoins 0 --newcomers 1 --trace 2"
+    usurped = run_command("{options} --colluders 3 --tactic usurp").stdout
+    expect usurped.contains("period 1: handed over by 3 of 4; in: none; out: 3\n")
+    expect usurped.contains("committee 0 FORGED 1-0, by 3 of 3\nendorsers: 0 1 2\n")
+
+    stalled = run_command("{options} --colluders 2 --tactic stall").stdout
+    expect stalled.starts_with(
+      "period 0: committee 0 is founded by 0 1 2 3\n"
+        + "period 1: game 2 ended 1/2-1/2, and committee 0 left it undecided\n\n"
+    )
+  })
+}
+
 test "options that make no sense are refused" with scenarios {
   (arguments, complaint) = each(
     ("--servers 3 --committees 4", "--committees is more than --servers"),
@@ -71,6 +125,8 @@ test "options that make no sense are refused" with scenarios {
     ("--regions 2147483648", "--committees times --regions"),
     ("--committees 0", "--committees"),
     ("--regions 0", "--regions"),
+    ("--rejoins 2 --newcomers 1 --games 2 --trace 9", "--trace is past the last game"),
+    ("--trace 0", "--trace"),
     ("--loss 100", "--loss"),
     ("--delay 0", "--delay"),
     ("--rule dove", "--rule"),

@@ -3,7 +3,7 @@
 // votes of several periods can be under way at once.
 import random
 import ./archive { Archive }
-import ./circle { Circle, Divisions, Join, Layout, ServerId }
+import ./circle { Circle, Divisions, Join, Layout, Period, ServerId }
 import ./coalition { Coalition, Tactic }
 import ./messages { Letter }
 import ./network { Conditions, Network, Time }
@@ -24,6 +24,11 @@ pub data Scenario {
   conditions: Conditions,
   seed: u64,
 } where layout.committees <= founders, colluders <= founders, colluders > 0 or rejoins == 0
+
+// The founding's period has games too. They're numbered from 1.
+pub fn Scenario.game_count(self) -> i128 {
+  i128(@games_per_period) * (1 + Int(@rejoins) + @newcomers)
+}
 
 pub data Played { game: Game, outcome: Outcome }
 
@@ -62,6 +67,10 @@ pub fn run(scenario: Scenario) -> Simulation {
 
   while not simulation.network.is_idle() { simulation.deliver_next(Time.max_value()) }
   simulation
+}
+
+pub fn Simulation.played_in(self, period: Period) -> [Played] {
+  @played[period * @scenario.games_per_period..(period + 1) * @scenario.games_per_period]
 }
 
 fn Simulation.new(scenario: Scenario) -> Simulation {
