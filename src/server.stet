@@ -8,6 +8,8 @@ import ./statements { Game, Handover, Outcome, Verdict }
 // This server's place in the term of `committee` that begins in `start`.
 data Seat { committee: Committee, start: Period }
 
+fn Seat.in_term(term: Term) -> Seat { Seat { committee: term.committee, start: term.start } }
+
 // Something to sign for a seat.
 type Duty = hand_over(successor: Term) | endorse(Game, Outcome)
 
@@ -17,6 +19,9 @@ type Pause { handover: Tally<Handover>, duties: List<Duty> = [] }
 pub type Server {
   key: Key,
   pub readonly circle: Circle,
+  // The term that it belongs to now. Successive pauses share this list of members, which matters in
+  // a stalled committee, where they pile up.
+  term: Term? = none,
   // Oldest first. Past seats are kept because a game's report can arrive after its period.
   seats: List<Seat> = [],
   pauses: Map<Seat, Pause> = Map(),
@@ -29,8 +34,8 @@ pub type Server {
 pub fn Server.founder(take key: Key, take circle: Circle) -> Server {
   require circle.period == 0, key.server < circle.server_count()
 
-  seat = Seat { committee: circle.committee_of(key.server), start: 0 }
-  Server { key, circle, seats: [seat] }
+  term = circle.term(circle.committee_of(key.server))
+  Server { key, circle, seats: [Seat.in_term(term)], term }
 }
 
 // A newcomer starts from the circle as it was before its join.
@@ -71,21 +76,25 @@ fn Server.handle(edit self, take message: ServerMessage, edit outbox: List<Lette
   }
 }
 
-fn Server.seat_in(self, period: Period) -> Seat? { @seats.last_where(seat => seat.start <= period) }
-
 // Applies the cuckoo rule. If that ends this server's term, it names the successor, and then waits
 // for the handover to the term that it has joined, which may be of the same committee.
 fn Server.reshuffle(edit self, join: Join, edit outbox: List<Letter>) {
   next = @circle.after(join)
-  if @seat_in(@circle.period) is some(seat) and next.has_new_term(seat.committee) {
-    @assign(seat, :hand_over(next.term(seat.committee)), edit outbox)
+  destination = if @key.server < next.server_count() {
+    next.committee_of(@key.server)
+  } else {
+    none
   }
 
-  if @key.server < next.server_count() {
-    committee = next.committee_of(@key.server)
-    if next.has_new_term(committee) {
-      @await_handover(@circle.term(committee), next.term(committee))
-    }
+  current = copy @term
+  if current is some(outgoing) and next.has_new_term(outgoing.committee) {
+    successor = next.term(outgoing.committee)
+    @assign(Seat.in_term(outgoing), :hand_over(successor), edit outbox)
+    if destination == outgoing.committee { @await_handover(outgoing, successor) }
+  }
+
+  if destination is some(committee) and current?.committee != committee {
+    @await_handover(@circle.term(committee), next.term(committee))
   }
 
   @circle = next
@@ -93,15 +102,15 @@ fn Server.reshuffle(edit self, join: Join, edit outbox: List<Letter>) {
 
 // Only the successor that this server worked out for itself is counted.
 fn Server.await_handover(edit self, take outgoing: Term, take successor: Term) {
-  seat = Seat { committee: successor.committee, start: successor.start }
+  seat = Seat.in_term(successor)
+  @term = successor
   expected = Handover { outgoing_start: outgoing.start, successor }
   @seats.push(seat)
   @pauses[seat] = Pause { handover: Tally.new(outgoing, expected) }
 }
 
 fn Server.count_handover(edit self, signature: Signature<Handover>, edit outbox: List<Letter>) {
-  successor = signature.statement.successor
-  seat = Seat { committee: successor.committee, start: successor.start }
+  seat = Seat.in_term(signature.statement.successor)
   edit pause = @pauses.get(seat) else return
   pause.handover.add(signature)
   if not pause.handover.is_certified() { return }
@@ -114,7 +123,7 @@ fn Server.count_handover(edit self, signature: Signature<Handover>, edit outbox:
 // Endorses the first outcome that's reported for a game, if this server sat on the game's committee
 // in the game's period.
 fn Server.judge(edit self, game: Game, outcome: Outcome, edit outbox: List<Letter>) {
-  seat = @seat_in(game.period) else return
+  seat = @seats.last_where(held => held.start <= game.period) else return
   if seat.committee != game.committee or @endorsed.has(game) { return }
   @endorsed.add(game)
   @assign(seat, :endorse(game, outcome), edit outbox)
