@@ -32,11 +32,18 @@ pub fn Layout.committee_at(self, position: Position) -> Committee {
 }
 
 fn Layout.region_at(self, position: Position) -> Int {
+  claim result * full_turn
+    <= position * (@committees * @regions_per_committee)
+    < (result + 1) * full_turn
+
   Int(position) * (@committees * @regions_per_committee) / full_turn
 }
 
 // Whether a newcomer that lands at `landing` displaces a server at `position`.
 pub fn Layout.displaces(self, landing: Position, position: Position) -> Bool {
+  // A newcomer only ever displaces members of the committee that it joins.
+  claim if result { @committee_at(landing) == @committee_at(position) }
+
   @rule == :cuckoo and @region_at(landing) == @region_at(position)
 }
 

@@ -1,5 +1,5 @@
 #!/bin/sh
-# Runs the built program, $PROGRAM, at its default size.
+# Runs the built program, $PROGRAM, at its default size and a larger one.
 set -eu
 
 expect_line() {
@@ -14,5 +14,11 @@ expect_line default '^results: 621 true, 0 forged, 0 undecided$'
 "$PROGRAM" --rule random > random
 expect_line random '^compromised: 1 of 16 committees$'
 
-"$PROGRAM" > again
-diff default again
+"$PROGRAM" --rule random > again
+diff random again
+
+# A large community on a bad network, with joins coming faster than handovers can be certified.
+"$PROGRAM" --servers 4096 --committees 32 --colluders 160 --tactic usurp --rejoins 80 \
+  --period 10 --delay 200 --loss 20 --trace 101 > large
+expect_line large '^period 100: game 101 .* certified it'
+expect_line large '^results: 101 true, 0 forged, 0 undecided$'
