@@ -13,3 +13,18 @@
 5. An honest server signs nothing for a committee until it has seen that committee's handover certified.
 6. A committee is reported as compromised if, and only if, it was at least one third dishonest in some period.
 7. While a committee has never been compromised, each of its games gets its true result, however slow or lossy the network is.
+
+## Other rules
+- The founders are spaced evenly around the circle in a random order, so the committees begin equal in size, give or take one. There can't be more committees than founders.
+- A newcomer's neighbors are the servers in the region where it lands. Those that it displaces don't displace others.
+- A rejoin is one period, in which the colluder both leaves and joins. Honest servers never leave, and later newcomers are all honest.
+- The colluders are the lowest-numbered servers. The one that rejoins is in the committee where their share is smallest. With no colluders, `--rejoins` is ignored.
+- Newcomers and rejoins come in a random order. For one seed, the joins don't depend on the tactic, the games or the network.
+- A committee needs a handover only if its members changed, and not if they merely moved within its arc.
+- Games go to the committees in turn, beginning in period 0. A game belongs to the members of its own period, even if it reaches them after they've moved on.
+- An honest server endorses the first outcome that it hears for a game, and no other.
+- The archive refuses a handover that's dated at or before a period for which it has that committee's result.
+- A committee that a rejoin leaves empty has a share of zero, and stalls at its next handover.
+- The report's sizes and shares are those of the true circle, even for a committee that's stalled or usurped. Percentages are rounded down, and of equal worst shares the earliest is shown.
+- A lost message is sent again until it's acknowledged, and a run ends when all have arrived. So `--loss` has to be below 100.
+- The exit code is 0 for a finished run, whatever became of the committees, and 2 for bad options.
