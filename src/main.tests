@@ -1,5 +1,6 @@
 // These tests run the real main on a simulated machine.
 import server/scenarios { CommandResult, run_command }
+import ./model { Fate, Story, small_scenario }
 
 fn with_tool(scene: fn()) { scenarios.run(main, autostart: false, scene) }
 
@@ -134,5 +135,86 @@ test "options that make no sense are refused" with scenarios {
   with_tool(() => {
     result = run_command(arguments)
     expect result.exit_code == 2 and result.stdout == "" and result.stderr.contains(complaint)
+  })
+}
+
+fn arguments_for(scenario: Scenario) -> Text {
+  layout = scenario.layout
+  "--servers {scenario.founders} --committees {layout.committees} "
+    + "--regions {layout.regions_per_committee} --rule {layout.rule.name} "
+    + "--colluders {scenario.colluders} --tactic {scenario.tactic.name} "
+    + "--rejoins {scenario.rejoins} --newcomers {scenario.newcomers} "
+    + "--games {scenario.games_per_period} --period {scenario.period_length} "
+    + "--delay {scenario.conditions.max_delay} --loss {scenario.conditions.loss} "
+    + "--seed {scenario.seed}"
+}
+
+fn count_of(story: Story, fate: Fate) -> Int { story.fates.count((_, met) => met == fate) }
+
+// A committee's row of the report, with one space between its words.
+fn expected_row(committee: Size, story: Story) -> Text {
+  liars = story.liars[story.worst_in]
+  members = story.rosters[story.worst_in].size
+  var tenths = 0
+  while liars > 0 and (tenths + 1) * members <= 1000 * liars { tenths += 1 }
+
+  var row = "{committee} {story.rosters[story.rosters.size - 1].size} {story.chain.size - 1} "
+  row.add("{liars}/{members} = {(F64(tenths) / 10.0).to_fixed(1)}% {story.worst_in} ")
+  for fate in Fate.all { row.add("{count_of(story, fate)} ") }
+  if story.compromised_in is some(period) {
+    row.add("COMPROMISED in period {period}")
+  } else {
+    row.add("sound")
+  }
+
+  if story.usurped_in is some(period) {
+    row.add(", usurped in period {period}")
+  } else if story.is_stalled {
+    row.add(", stalled after the term of period {story.chain[story.chain.size - 1].0}")
+  }
+
+  row
+}
+
+fn check_report(scenario: Scenario) {
+  run = simulation.run(scenario)
+  stories = model.stories(run)
+  result = run_command(arguments_for(scenario))
+  expect result.exit_code == 0 and result.stderr == ""
+  lines = result.stdout.lines().map(line => line.words().list().join(" "))
+  expect lines.size == 4 + stories.size + 4
+
+  for committee, story in stories {
+    row = lines[4 + committee]
+    expect row == expected_row(committee, story)
+
+    // The harm that must never happen: a committee is called sound, though it lost a game's result.
+    if row.contains("sound") { expect row.ends_with(" 0 0 sound") }
+  }
+
+  compromised = stories.count(story => story.compromised_in is not none)
+  totals = Fate.all.map(fate => stories.sum(story => count_of(story, fate)))
+  traffic = run.network.traffic
+  expect lines.last_items(3) == [
+    "compromised: {compromised} of {stories.size.with_noun("committee", "committees")}",
+    "results: {totals[0]} true, {totals[1]} forged, {totals[2]} undecided",
+    "network: {traffic.sent} sent, {traffic.lost} lost, {traffic.repeated} repeated, "
+      + "in {run.network.now} ms",
+  ]
+}
+
+test "the printed report agrees with the model" (seed: u64, rule: Rule, tactic: Tactic)
+    with scenarios {
+  with_tool(() => check_report(small_scenario(seed, rule, tactic)))
+}
+
+// Committee 1 begins with 2 colluders of 8, and gains one more in period 2.
+test "a committee that touches exactly one third in a later period is reported" with scenarios {
+  with_tool(() => {
+    output = run_command(
+      "--servers 16 --committees 2 --colluders 3 --rejoins 6 --newcomers 4 --rule random"
+    ).stdout
+    expect output.contains("3/9 = 33.3%") and output.contains("  COMPROMISED in period 2\n")
+    expect output.contains("\ncompromised: 1 of 2 committees\n")
   })
 }

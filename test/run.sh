@@ -13,6 +13,7 @@ expect_line default '^results: 621 true, 0 forged, 0 undecided$'
 # The same colluders succeed if newcomers displace nobody.
 "$PROGRAM" --rule random > random
 expect_line random '^compromised: 1 of 16 committees$'
+expect_line random '^ +1 .* 40/97 = 41\.2% +505 .*  COMPROMISED in period 322$'
 
 "$PROGRAM" --rule random > again
 diff random again
