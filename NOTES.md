@@ -18,7 +18,7 @@
 - The founders are spaced evenly around the circle in a random order, so the committees begin equal in size, give or take one. There can't be more committees than founders.
 - A newcomer's neighbors are the servers in the region where it lands. Those that it displaces don't displace others.
 - A rejoin is one period, in which the colluder both leaves and joins. Honest servers never leave, and later newcomers are all honest.
-- The colluders are the lowest-numbered servers. The one that rejoins is in the committee where their share is smallest. With no colluders, `--rejoins` is ignored.
+- The colluders are the lowest-numbered servers. The one that rejoins is in the committee where their share is smallest, and of equals it's the lowest-numbered. With no colluders, `--rejoins` is ignored.
 - Newcomers and rejoins come in a random order. For one seed, the joins don't depend on the tactic, the games or the network.
 - A committee needs a handover only if its members changed, and not if they merely moved within its arc.
 - Games go to the committees in turn, beginning in period 0. A game belongs to the members of its own period, even if it reaches them after they've moved on.

@@ -28,7 +28,15 @@ pub fn Coalition.has(self, server: ServerId) -> Bool { server < @keys.size }
 // They give up a seat where they're weakest, which gathers them where they're strongest. `shares`
 // has their share of each committee.
 pub fn Coalition.next_to_rejoin(self, circle: Circle, shares: [Share]) -> ServerId {
-  require @keys.size > 0
+  require 0 < @keys.size <= circle.server_count(), shares.size == circle.layout.committees
+  claim @has(result)
+
+  // No colluder sits where their share is smaller.
+  claim every colluder in 0..@keys.size {
+    chosen = shares[circle.committee_of(result)]
+    other = shares[circle.committee_of(colluder)]
+    chosen.dishonest * max(other.members, 1) <= other.dishonest * max(chosen.members, 1)
+  }
 
   var weakest = 0
   for server in 1..@keys.size {

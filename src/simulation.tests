@@ -26,6 +26,28 @@ fn check_committee(run: Simulation, committee: Size, story: Story) {
   expect watch.compromised_in == story.compromised_in
 }
 
+// The model takes its joins from the run, so this checks who they were by.
+fn check_joiners(run: Simulation, stories: [Story]) {
+  colluders = List.filled_by(run.scenario.colluders, id => id)
+  var next_newcomer = Int(run.scenario.founders)
+  for period, join in run.joins {
+    expect join.period == period + 1
+    if colluders.has(join.server) {
+      // Each colluder's committee's share, just before the join.
+      shares = colluders.flat_map(colluder => {
+        stories
+          .filter(story => story.rosters[period].has(colluder))
+          .map(story => story.share_in(period))
+      })
+
+      expect join.server == shares.find_min_by(share => share)
+    } else {
+      expect join.server == next_newcomer
+      next_newcomer += 1
+    }
+  }
+}
+
 fn check_against_model(scenario: Scenario) {
   simulation = run(scenario)
   periods = model.positions_by_period(simulation)
@@ -37,9 +59,9 @@ fn check_against_model(scenario: Scenario) {
   expect simulation.circle.positions == periods[periods.size - 1]
   expect simulation.honest.all(server => server.circle == simulation.circle)
 
-  for committee, story in model.stories(simulation) {
-    check_committee(simulation, committee, story)
-  }
+  stories = model.stories(simulation)
+  check_joiners(simulation, stories)
+  for committee, story in stories { check_committee(simulation, committee, story) }
 }
 
 test "a run agrees with the model" (seed: u64, rule: Rule, tactic: Tactic) {
