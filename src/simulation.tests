@@ -55,6 +55,16 @@ fn check_against_model(scenario: Scenario) {
   expect simulation.joins.size == Int(scenario.rejoins) + scenario.newcomers
   expect simulation.played.size == periods.size * scenario.games_per_period
 
+  // Each join has fresh randomness, and the games go to the committees in turn.
+  expect Set.of(simulation.joins.map(join => join.seed)).size == simulation.joins.size
+  for index, played in simulation.played {
+    expect played.game == Game {
+      number: index + 1,
+      period: index / scenario.games_per_period,
+      committee: index % scenario.layout.committees,
+    }
+  }
+
   // Every honest server has worked out the same circle for itself.
   expect simulation.circle.positions == periods[periods.size - 1]
   expect simulation.honest.all(server => server.circle == simulation.circle)
@@ -77,4 +87,47 @@ test "committees of one, which a rejoin can leave empty" {
     rejoins: 10,
     games_per_period: 4,
   })
+}
+
+test "for one seed, the joins don't depend on the tactic, the games or the network" (
+  seed: u64,
+  rule: Rule,
+  tactic: Tactic,
+) {
+  busy = small_scenario(seed, rule, tactic)
+  quiet = Scenario {
+    ..busy,
+    tactic: :stall,
+    games_per_period: 0,
+    period_length: 100,
+    conditions: Conditions { max_delay: 1, loss: 0 },
+  }
+
+  (a, b) = (run(busy), run(quiet))
+  expect a.founding == b.founding and a.joins == b.joins
+}
+
+// With two newcomers among four joins, each join is a newcomer's in half of all runs.
+test "the seed decides who founds which committee, the order of the joins, and the outcomes" {
+  runs = List.filled_by(200, seed => run(Scenario {
+    layout: Layout { committees: 2, regions_per_committee: 1, rule: :cuckoo },
+    founders: 2,
+    colluders: 1,
+    tactic: :lie,
+    rejoins: 2,
+    newcomers: 2,
+    games_per_period: 1,
+    period_length: 0,
+    conditions: Conditions { max_delay: 1, loss: 0 },
+    seed: u64(seed),
+  }))
+
+  expect 75 <= runs.count(each_run => each_run.founding.committee_of(0) == 0) <= 125
+  for at in 0..4 {
+    expect 75 <= runs.count(each_run => each_run.joins[at].server > 0) <= 125
+  }
+
+  for outcome in Outcome.all {
+    expect 45 <= runs.count(each_run => each_run.played[0].outcome == outcome) <= 90
+  }
 }
