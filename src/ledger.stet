@@ -30,6 +30,7 @@ pub type Ledger {
   }
 
   claim every game, _ in @results { game.period <= @last_result_period }
+  claim @last_result_period == 0 or any game, _ in @results { game.period == @last_result_period }
 
 // `term` is in the chain, has begun by `period`, and hasn't been succeeded by then.
 spec fn serves_in(terms: [Term], term: Term, period: Period) -> Bool {
@@ -61,6 +62,17 @@ pub fn Ledger.add_handover(edit self, certificate: Tally<Handover>) -> ignorable
   claim @terms == if result { old @terms + [certificate.statement.successor] } else { old @terms }
   claim identical(@results, old @results)
 
+  // Every valid certificate is accepted, and no other.
+  spec next = certificate.statement.successor
+  spec latest = old @terms[@terms.size - 1]
+  claim result
+    == (certificate.is_certified()
+      and certificate.term == latest
+      and certificate.statement.outgoing_start == latest.start
+      and next.committee == latest.committee
+      and next.start > latest.start
+      and every game, _ in @results { game.period < next.start })
+
   successor = certificate.statement.successor
   is_valid = certificate.is_certified()
     and certificate.term == @latest_term()
@@ -77,6 +89,14 @@ pub fn Ledger.add_handover(edit self, certificate: Tally<Handover>) -> ignorable
 pub fn Ledger.add_result(edit self, certificate: Tally<Verdict>) -> ignorable Bool {
   claim @terms == old @terms
   claim if result { @results.get(certificate.statement.game) == certificate }
+
+  // Every valid certificate for an undecided game is accepted, and no other.
+  claim result
+    == (certificate.is_certified()
+      and serves_in(@terms, certificate.term, certificate.statement.game.period)
+      and certificate.statement.term_start == certificate.term.start
+      and certificate.statement.game.committee == certificate.term.committee
+      and not (old @results).has(certificate.statement.game))
 
   // A result that's recorded never changes.
   claim every game, recorded in old @results { @results.get(game) == recorded }

@@ -30,6 +30,8 @@ pub type Tally<T> {
   claim @signers.all_distinct(signer => signer)
 
 pub fn Tally.new<T>(take term: Term, take statement: T) -> Tally<T> {
+  claim result.term == term and identical(result.statement, statement) and result.signers.is_empty()
+
   Tally { term, statement, signers: [] }
 }
 
@@ -53,7 +55,17 @@ pub fn Tally.add<T: Equal>(edit self, signature: Signature<T>) {
 pub fn Tally.is_certified(self) -> Bool {
   claim if result { is_endorsed(@term.members, @signers) }
 
-  proof pigeonhole(@signers, signer => signer, @term.members.filter(member => @signers.has(member)))
+  // A quorum is always enough. Only a term that colluders made up can list a member twice.
+  claim if @term.members.all_distinct(member => member) and is_endorsed(@term.members, @signers) {
+    result
+  }
+
+  spec signed = @term.members.filter(member => @signers.has(member))
+  proof pigeonhole(@signers, signer => signer, signed)
+  prove if @term.members.all_distinct(member => member) { signed.size <= @signers.size } by {
+    pigeonhole(signed, member => member, @signers)
+  }
+
   is_quorum(@signers.size, @term.members.size)
 }
 
