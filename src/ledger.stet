@@ -24,6 +24,7 @@ pub type Ledger {
   // Each result was endorsed by more than two thirds of the game's committee in the game's period.
   claim every game, certificate in @results {
     certificate.statement.game == game
+      and certificate.statement.term_start == certificate.term.start
       and certificate.term.committee == game.committee
       and serves_in(@terms, certificate.term, game.period)
       and is_endorsed(certificate.term.members, certificate.signers)
@@ -33,7 +34,7 @@ pub type Ledger {
   claim @last_result_period == 0 or any game, _ in @results { game.period == @last_result_period }
 
 // `term` is in the chain, has begun by `period`, and hasn't been succeeded by then.
-spec fn serves_in(terms: [Term], term: Term, period: Period) -> Bool {
+pub spec fn serves_in(terms: [Term], term: Term, period: Period) -> Bool {
   terms.has(term)
     and term.start <= period
     and every other in terms { other.start <= term.start or other.start > period }
