@@ -90,12 +90,26 @@ pub fn Circle.committee_of(self, server: ServerId) -> Committee {
   @layout.committee_at(@positions[server])
 }
 
+// The servers on the committee's arc, in order.
+pub spec fn Circle.roster(self, committee: Committee) -> [Int] {
+  range_list(0, @positions.size)
+    .filter(server => @layout.committee_at(@positions[server]) == committee)
+}
+
+// `term` is the current term of its committee.
+pub spec fn Circle.has_term(self, term: Term) -> Bool {
+  term.committee < @layout.committees
+    and term.start == @term_starts[term.committee]
+    and term.members.value == @roster(term.committee)
+}
+
 pub fn Circle.members(self, committee: Committee) -> List<ServerId> {
   claim every server: ServerId {
     result.has(server) == (server < @server_count() and @committee_of(server) == committee)
   }
 
   claim result.all_distinct(server => server)
+  claim result == @roster(committee)
 
   var members = List<ServerId>()
   for server, position in @positions {
@@ -108,6 +122,7 @@ pub fn Circle.members(self, committee: Committee) -> List<ServerId> {
 // The committee's current term.
 pub fn Circle.term(self, committee: Committee) -> Term {
   require committee < @layout.committees
+  claim result.committee == committee and @has_term(result)
 
   Term { committee, start: @term_starts[committee], members: Frozen.of(@members(committee)) }
 }
@@ -142,9 +157,21 @@ pub fn Circle.after(self, join: Join) -> Circle {
     }
   }
 
+  // Any other committee's term goes on.
+  claim every committee in 0..@layout.committees {
+    if not result.has_new_term(committee) {
+      result.term_starts[committee] == @term_starts[committee]
+        and result.roster(committee) == @roster(committee)
+    }
+  }
+
   var positions = copy @positions, term_starts = copy @term_starts
   landing = join.destination(join.server)
   for server, position in @positions {
+    invariant every committee, start in term_starts {
+      start == join.period or start == @term_starts[committee]
+    }
+
     invariant every done in 0..server {
       was = @layout.committee_at(@positions[done])
       now = @layout.committee_at(positions[done])
@@ -167,7 +194,30 @@ pub fn Circle.after(self, join: Join) -> Circle {
     term_starts[@layout.committee_at(landing)] = join.period
   }
 
-  Circle { layout: @layout, period: join.period, positions, term_starts }
+  next = Circle { layout: @layout, period: join.period, positions, term_starts }
+  prove every committee in 0..@layout.committees {
+    if not next.has_new_term(committee) { next.roster(committee) == @roster(committee) }
+  } by {
+    same_roster(self, next, committee)
+  }
+
+  next
+}
+
+proof fn same_roster(before: Circle, after: Circle, committee: Committee) {
+  require before.server_count() <= after.server_count() <= before.server_count() + 1
+  require every server in 0..after.server_count() {
+    (after.committee_of(server) == committee)
+      == (server < before.server_count() and before.committee_of(server) == committee)
+  }
+
+  claim after.roster(committee) == before.roster(committee)
+
+  filter_same(
+    range_list(0, before.positions.size),
+    server => before.layout.committee_at(before.positions[server]) == committee,
+    server => after.layout.committee_at(after.positions[server]) == committee,
+  )
 }
 
 pub proof fn every_server_is_in_exactly_one_committee(circle: Circle, server: ServerId) {
