@@ -204,6 +204,13 @@ pub fn Circle.after(self, join: Join) -> Circle {
   next
 }
 
+pub spec fn Circle.leads_to(self, join: Join, next: Circle) -> Bool {
+  join.period == @period + 1
+    and join.server <= @server_count()
+    and @after(join) returns _
+    and @after(join) == next
+}
+
 proof fn same_roster(before: Circle, after: Circle, committee: Committee) {
   require before.server_count() <= after.server_count() <= before.server_count() + 1
   require every server in 0..after.server_count() {

@@ -1,9 +1,11 @@
 // The rules that each honest server follows. A server knows only its own state and the messages
 // that it's given, which may come late, twice or out of order. It has no clock.
 import ./circle { Circle, Committee, Join, Period, Term }
+import ./memory { Memory }
 import ./messages { Letter, ServerMessage, publish_handover }
-import ./signing { Key, Signature, Tally }
+import ./signing { Key, Signature, Tally, is_endorsed }
 import ./statements { Game, Handover, Outcome, Verdict }
+import ./truth { sits }
 
 // This server's place in the term of `committee` that begins in `start`.
 data Seat { committee: Committee, start: Period }
@@ -13,8 +15,32 @@ fn Seat.in_term(term: Term) -> Seat { Seat { committee: term.committee, start: t
 // Something to sign for a seat.
 type Duty = hand_over(successor: Term) | endorse(Game, Outcome)
 
+spec fn Duty.is_true(self, seat: Seat, memory: Memory) -> Bool {
+  match self {
+    :hand_over(successor) => {
+      successor.committee == seat.committee
+        and memory.vouches_for_handover(Handover { outgoing_start: seat.start, successor })
+    }
+    :endorse(game, outcome) => {
+      game.committee == seat.committee
+        and memory.vouches_for_verdict(Verdict { game, outcome, term_start: seat.start })
+    }
+  }
+}
+
+proof fn duty_stays_true(duty: Duty, seat: Seat, earlier: Memory, later: Memory) {
+  about duty.is_true(seat, earlier), duty.is_true(seat, later)
+  claim if later.extends(earlier) and duty.is_true(seat, earlier) { duty.is_true(seat, later) }
+}
+
 // The handover that a seat is waiting for, and the duties that are put off until it's certified.
 type Pause { handover: Tally<Handover>, duties: List<Duty> = [] }
+
+// Only the successor that this server worked out for itself is counted.
+fn Pause.before(take successor: Term, take outgoing: Term) -> Pause {
+  expected = Handover { outgoing_start: outgoing.start, successor }
+  Pause { handover: Tally.new(outgoing, expected) }
+}
 
 pub type Server {
   key: Key,
@@ -28,36 +54,102 @@ pub type Server {
   endorsed: Set<Game> = Set(),
   // Messages that can't be understood until the circle has reached that period.
   early: Map<Period, List<ServerMessage>> = Map(),
+  pub readonly memory: ProofOnly<Memory>,
 }
+  // Its circles follow from the joins that it has heard.
+  claim @memory.server == @key.server and @memory.follows_joins()
+  claim @memory.circles.get(@circle.period) == @circle
+  claim every period: Period {
+    if @memory.circles.has(period) { period <= @circle.period }
+  }
+
+  // A mandate takes more than two thirds of the outgoing members.
+  claim every certificate in @memory.certificates {
+    @memory.backs(certificate) and is_endorsed(certificate.term.members, certificate.signers)
+  }
+
+  // Its seats are where its circles put it, and each is paused until it has a mandate.
+  claim if @term is some(term) {
+    @circle.has_term(term) and @seats.last() == Seat.in_term(term)
+  } else {
+    @key.server >= @circle.server_count() and @seats.is_empty()
+  }
+
+  claim every seat in @seats {
+    seat.start <= @circle.period
+      and (@pauses.has(seat) or @memory.has_mandate(seat.committee, seat.start))
+  }
+
+  claim every period in 0..=@circle.period {
+    if @seats.last_where(held => held.start <= period) is some(seat) {
+      sits(@memory.circles, @key.server, period, seat.committee, seat.start)
+    }
+  }
+
+  // What it has put off is as true as what it acts on at once.
+  claim every seat, pause in @pauses {
+    @memory.backs(pause.handover) and seat == Seat.in_term(pause.handover.statement.successor)
+  }
+
+  claim every seat, pause in @pauses {
+    every duty in pause.duties { duty.is_true(seat, @memory) }
+  }
+
+  claim every _, waiting in @early {
+    every message in waiting { @memory.heard.has(message) }
+  }
 
 // A founder needs no handover to hold its first seat.
 pub fn Server.founder(take key: Key, take circle: Circle) -> Server {
   require circle.period == 0, key.server < circle.server_count()
+  claim identical(result.memory, Memory.new(key.server, circle))
 
   term = circle.term(circle.committee_of(key.server))
-  Server { key, circle, seats: [Seat.in_term(term)], term }
+  spec memory = Memory.new(key.server, circle)
+  Server { key, circle, seats: [Seat.in_term(term)], term, memory: proof_only(memory) }
 }
 
 // A newcomer starts from the circle as it was before its join.
 pub fn Server.newcomer(take key: Key, take circle: Circle) -> Server {
   require key.server >= circle.server_count()
+  claim identical(result.memory, Memory.new(key.server, circle))
 
-  Server { key, circle }
+  spec memory = Memory.new(key.server, circle)
+  Server { key, circle, memory: proof_only(memory) }
 }
 
 pub fn Server.receive(edit self, take message: ServerMessage, edit outbox: List<Letter>) {
+  claim @memory.extends(old @memory) and @memory.heard == old @memory.heard + [message]
+
+  // It signs only what's true, and nothing for a term until it has seen the handover certified.
+  claim @memory.permits_additions(old outbox, outbox)
+
+  spec heard = @memory.heard + [message]
+  @memory = proof_only(Memory { ..@memory, heard })
   var period = @circle.period
   @handle(message, edit outbox)
 
   // A join releases the messages that waited for its period, and the next join may be among them.
   while period < @circle.period {
+    invariant @memory.extends(old @memory) and @memory.heard == heard
+    invariant @memory.permits_additions(old outbox, outbox)
+
     period += 1
     waiting = @early.swap_remove(period) else continue
-    for next in take waiting { @handle(next, edit outbox) }
+    for next in take waiting {
+      invariant @memory.extends(old @memory) and @memory.heard == heard
+      invariant @memory.permits_additions(old outbox, outbox)
+
+      @handle(next, edit outbox)
+    }
   }
 }
 
 fn Server.handle(edit self, take message: ServerMessage, edit outbox: List<Letter>) {
+  proved require @memory.heard.has(message)
+  claim @memory.extends(old @memory) and @memory.heard == old @memory.heard
+  claim @memory.permits_additions(old outbox, outbox)
+
   needed = match message {
     :join(join) => join.period - 1
     :report(game, _) => game.period
@@ -76,53 +168,63 @@ fn Server.handle(edit self, take message: ServerMessage, edit outbox: List<Lette
   }
 }
 
-// Applies the cuckoo rule. If that ends this server's term, it names the successor, and then waits
-// for the handover to the term that it has joined, which may be of the same committee.
+// Applies the cuckoo rule. If that ends this server's term, it names the successor. It waits for
+// the handover to the term that it has joined, which may be of the same committee.
 fn Server.reshuffle(edit self, join: Join, edit outbox: List<Letter>) {
+  proved require @memory.heard.has(:join(join))
+  claim @memory.extends(old @memory) and @memory.heard == old @memory.heard
+  claim @memory.permits_additions(old outbox, outbox)
+
   next = @circle.after(join)
-  destination = if @key.server < next.server_count() {
-    next.committee_of(@key.server)
-  } else {
-    none
+  outgoing = copy @term
+  if @key.server < next.server_count() and next.has_new_term(next.committee_of(@key.server)) {
+    joined = next.term(next.committee_of(@key.server))
+    seat = Seat.in_term(joined)
+    @pauses[seat] = Pause.before(joined, find_term(@circle, joined.committee, outgoing))
+    @seats.push(seat)
+    @term = joined
   }
 
-  current = copy @term
-  if current is some(outgoing) and next.has_new_term(outgoing.committee) {
-    successor = next.term(outgoing.committee)
-    @assign(Seat.in_term(outgoing), :hand_over(successor), edit outbox)
-    if destination == outgoing.committee { @await_handover(outgoing, successor) }
-  }
-
-  if destination is some(committee) and current?.committee != committee {
-    @await_handover(@circle.term(committee), next.term(committee))
-  }
-
+  @memory = proof_only(Memory { ..@memory, circles: @memory.circles.with_entry(next.period, next) })
   @circle = next
+  prove @memory.extends(old @memory)
+  if outgoing is some(ended) and @circle.has_new_term(ended.committee) {
+    successor = find_term(@circle, ended.committee, @term)
+    @assign(Seat.in_term(ended), :hand_over(successor), edit outbox)
+  }
 }
 
-// Only the successor that this server worked out for itself is counted.
-fn Server.await_handover(edit self, take outgoing: Term, take successor: Term) {
-  seat = Seat.in_term(successor)
-  @term = successor
-  expected = Handover { outgoing_start: outgoing.start, successor }
-  @seats.push(seat)
-  @pauses[seat] = Pause { handover: Tally.new(outgoing, expected) }
+// The committee's term on that circle. If that's the `known` one, it shares its list of members.
+fn find_term(circle: Circle, committee: Committee, known: Term?) -> Term {
+  if known is some(term) and term.committee == committee { term } else { circle.term(committee) }
 }
 
 fn Server.count_handover(edit self, signature: Signature<Handover>, edit outbox: List<Letter>) {
+  proved require @memory.heard.has(:handover(signature))
+  claim @memory.extends(old @memory) and @memory.heard == old @memory.heard
+  claim @memory.permits_additions(old outbox, outbox)
+
   seat = Seat.in_term(signature.statement.successor)
   edit pause = @pauses.get(seat) else return
   pause.handover.add(signature)
   if not pause.handover.is_certified() { return }
 
   duties = replace(edit pause.duties, [])
+  @memory = proof_only(Memory { ..@memory, certificates: @memory.certificates + [pause.handover] })
   @pauses.swap_remove(seat)
-  for duty in take duties { @assign(seat, duty, edit outbox) }
+  for duty in take duties {
+    invariant @memory.permits_additions(old outbox, outbox)
+
+    @assign(seat, duty, edit outbox)
+  }
 }
 
 // Endorses the first outcome that's reported for a game, if this server sat on the game's committee
 // in the game's period.
 fn Server.judge(edit self, game: Game, outcome: Outcome, edit outbox: List<Letter>) {
+  proved require @memory.heard.has(:report(game, outcome)), game.period <= @circle.period
+  claim @memory.permits_additions(old outbox, outbox)
+
   seat = @seats.last_where(held => held.start <= game.period) else return
   if seat.committee != game.committee or @endorsed.has(game) { return }
   @endorsed.add(game)
@@ -132,6 +234,10 @@ fn Server.judge(edit self, game: Game, outcome: Outcome, edit outbox: List<Lette
 // All signing goes through here, so nothing is signed for a seat until its handover is certified.
 // That includes the next handover, so one certificate vouches for the whole chain before it.
 fn Server.assign(edit self, seat: Seat, take duty: Duty, edit outbox: List<Letter>) {
+  proved require duty.is_true(seat, @memory)
+  proved require @pauses.has(seat) or @memory.has_mandate(seat.committee, seat.start)
+  claim @memory.permits_additions(old outbox, outbox)
+
   if edit @pauses.get(seat) is some(pause) {
     pause.duties.push(duty)
     return
