@@ -1,8 +1,9 @@
 // Words what happened in a simulation.
 import unicode
-import ./circle { Committee }
+import ./circle { Committee, Period }
 import ./shares { Share }
 import ./simulation { Played, Scenario, Simulation }
+import ./truth { is_compromised }
 
 // How the archive's result compares with the game that was played.
 table Fate  | label: Str {
@@ -55,8 +56,21 @@ fn describe(share: Share) -> Text {
   "{share.dishonest}/{share.members} = {"{per_mille / 10}.{per_mille % 10}".pad_start(4)}%"
 }
 
+spec fn was_ever_compromised(run: Simulation, committee: Committee) -> Bool {
+  any period: Period {
+    is_compromised(run.circles, run.scenario.colluders, committee, period)
+  }
+}
+
 fn status(run: Simulation, committee: Committee) -> Text {
-  health = if run.watches[committee].compromised_in is some(period) {
+  // A committee is called compromised if it ever was, and sound only if it never was.
+  claim if was_ever_compromised(run, committee) {
+    result.starts_with("COMPROMISED")
+  } else {
+    result.starts_with("sound")
+  }
+
+  health = if run.compromised_in(committee) is some(period) {
     "COMPROMISED in period {period}"
   } else {
     "sound"
@@ -75,8 +89,20 @@ fn status(run: Simulation, committee: Committee) -> Text {
   }
 }
 
+fn compromised_count(run: Simulation) -> Size {
+  claim result == range_list(0, run.scenario.layout.committees)
+    .count(committee => was_ever_compromised(run, committee))
+
+  var count = 0
+  for committee in 0..run.watches.size {
+    if run.compromised_in(committee) is not none { count += 1 }
+  }
+
+  count
+}
+
 fn totals(run: Simulation) -> Text {
-  compromised = run.watches.count(watch => watch.compromised_in is not none)
+  compromised = compromised_count(run)
   results =
     Fate.all.map(fate => "{run.played.count(played => fate_of(run, played) == fate)} {fate.label}")
   traffic = run.network.traffic

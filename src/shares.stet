@@ -26,7 +26,7 @@ pub type Watch {
   pub readonly worst: Share,
   pub readonly worst_in: Period,
   pub readonly compromised_in: Period?,
-  history: ProofOnly<List<Share>>,  // by period
+  pub readonly history: ProofOnly<List<Share>>,  // by period
 }
   claim @history.size == @period + 1
   claim @worst_in <= @period and @history[@worst_in] == @worst

@@ -3,7 +3,7 @@
 // votes of several periods can be under way at once.
 import random
 import ./archive { Archive }
-import ./circle { Circle, Divisions, Join, Layout, Period, ServerId }
+import ./circle { Circle, Committee, Divisions, Join, Layout, Period, ServerId }
 import ./coalition { Coalition, Tactic }
 import ./messages { Letter }
 import ./network { Conditions, Network, Time }
@@ -11,6 +11,7 @@ import ./server { Server }
 import ./shares { Share, Watch }
 import ./signing { Key }
 import ./statements { Game, Outcome }
+import ./truth { Timeline, is_compromised }
 
 pub data Scenario {
   layout: Layout,
@@ -46,10 +47,58 @@ pub type Simulation {
   // Each has its own stream, so that changing the games or the network doesn't change the joins.
   beacon: random.Rng,
   players: random.Rng,
+  pub readonly circles: ProofOnly<Timeline>,
+}
+  // There's a circle for each period so far, which that period's join made of the one before.
+  claim @circles.get(0) == @founding and @circles.get(@joins.size) == @circle
+  claim every period: Period {
+    if @circles.get(period) is some(circle) {
+      period <= @joins.size and circle.period == period and circle.layout == @scenario.layout
+    } else {
+      period > @joins.size
+    }
+  }
+
+  claim every period, join in @joins {
+    @circles.get(period) is some(before)
+      and @circles.get(period + 1) is some(next)
+      and before.leads_to(join, next)
+  }
+
+  // Every committee's share has been measured in every period.
+  claim @watches.size == @scenario.layout.committees
+  claim every committee, watch in @watches {
+    watch.history.size == @joins.size + 1 and every period, share in watch.history {
+      @circles.get(period) is some(circle)
+        and is_share_of(share, circle, committee, @scenario.colluders)
+    }
+  }
+
+spec fn is_share_of(share: Share, circle: Circle, committee: Committee, colluders: Size) -> Bool {
+  share.members == circle.roster(committee).size
+    and share.dishonest == circle.roster(committee).count(member => member < colluders)
+}
+
+// The first period in which the committee was at least one third dishonest, if it ever was.
+pub fn Simulation.compromised_in(self, committee: Committee) -> Period? {
+  require committee < @watches.size
+  claim if result is some(first) {
+    is_compromised(@circles, @scenario.colluders, committee, first)
+  }
+
+  claim every period: Period {
+    if is_compromised(@circles, @scenario.colluders, committee, period) {
+      result is some(first) and first <= period
+    }
+  }
+
+  @watches[committee].compromised_in
 }
 
 // Runs the scenario until every message has arrived.
 pub fn run(scenario: Scenario) -> Simulation {
+  claim result.scenario == scenario
+
   var simulation = Simulation.new(scenario)
   simulation.play_games()
   var newcomers_left = Int(scenario.newcomers)
@@ -96,10 +145,14 @@ fn Simulation.new(scenario: Scenario) -> Simulation {
     honest,
     beacon,
     players: random.stream(scenario.seed, 1),
+    circles: proof_only(SpecMap<Period, Circle>().with_entry(0, circle)),
   }
 }
 
 fn shares_of(circle: Circle, colluders: Size) -> List<Share> {
+  claim result.size == circle.layout.committees
+  claim every committee, share in result { is_share_of(share, circle, committee, colluders) }
+
   List.filled_by(
     circle.layout.committees,
     committee => Share.among(circle.members(committee), colluders),
@@ -120,7 +173,18 @@ fn Simulation.begin_period(edit self, joiner: ServerId) {
   join = Join { period: @circle.period + 1, server: joiner, seed: @beacon.next() }
   next = @circle.after(join)
   var outbox = List.filled_by(next.server_count(), id => Letter.to_server(id, :join(join)))
-  for committee, share in shares_of(next, @scenario.colluders) {
+  shares = shares_of(next, @scenario.colluders)
+  for committee, share in shares {
+    invariant @watches.size == old @watches.size
+    invariant every at, watch in @watches {
+      watch.history
+        == if at < committee {
+          (old @watches)[at].history + [shares[at]]
+        } else {
+          (old @watches)[at].history
+        }
+    }
+
     @watches[committee].observe(share)
     if next.has_new_term(committee) {
       @coalition.answer_handover(@circle.term(committee), next.term(committee), edit outbox)
@@ -128,6 +192,7 @@ fn Simulation.begin_period(edit self, joiner: ServerId) {
   }
 
   @joins.push(join)
+  @circles = proof_only(@circles.with_entry(next.period, next))
   @circle = next
   @send_all(outbox)
 }

@@ -1,4 +1,5 @@
-// What makes a signed statement true. This is only for proofs, and none of it runs.
+// What's true of a run, and so what makes a signed statement true. This is only for proofs, and
+// none of it runs.
 import ./circle { Circle, Committee, Period, ServerId }
 import ./statements { Handover }
 
@@ -33,4 +34,17 @@ pub spec fn is_true_handover(timeline: Timeline, handover: Handover) -> Bool {
     and now.has_term(successor)
     and timeline.get(successor.start - 1) is some(before)
     and before.term_starts.get(successor.committee) == handover.outgoing_start
+}
+
+// In `period`, at least one third of the committee are among the first `colluders` servers.
+pub spec fn is_compromised(
+  timeline: Timeline,
+  colluders: Size,
+  committee: Committee,
+  period: Period,
+) -> Bool {
+  timeline.get(period) is some(circle)
+    and circle.roster(committee).size > 0
+    and 3 * circle.roster(committee).count(member => member < colluders)
+      >= circle.roster(committee).size
 }
