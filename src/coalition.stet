@@ -17,9 +17,22 @@ pub type Coalition {
   // When each committee that they've usurped began its false term, which they never hand over.
   pub readonly usurped: Map<Committee, Period> = Map(),
 }
+  claim every server, key in @keys { key.server == server }
+
+pub spec fn Coalition.size(self) -> Int { @keys.size }
+
+// Each letter that has been added to the outbox is a colluder's own signature.
+pub spec fn Coalition.signed_additions(self, before: [Letter], outbox: [Letter]) -> Bool {
+  every letter in outbox {
+    before.has(letter) or (letter.signer() is some(signer) and signer < @size())
+  }
+}
 
 // The colluders are servers 0, 1, 2 and so on, and `keys` has their keys in that order.
 pub fn Coalition.new(tactic: Tactic, take keys: List<Key>) -> Coalition {
+  proved require every server, key in keys { key.server == server }
+  claim result.size() == keys.size
+
   Coalition { tactic, keys }
 }
 
@@ -54,6 +67,9 @@ pub fn Coalition.answer_handover(
   successor: Term,
   edit outbox: List<Letter>,
 ) {
+  claim @size() == (old self).size()
+  claim @signed_additions(old outbox, outbox)
+
   match @tactic {
     :lie => @sign_handover(outgoing, successor, edit outbox)
     :stall => {}
@@ -74,6 +90,8 @@ fn Coalition.try_to_usurp(edit self, outgoing: Term, successor: Term, edit outbo
 }
 
 fn Coalition.sign_handover(self, outgoing: Term, successor: Term, edit outbox: List<Letter>) {
+  claim @signed_additions(old outbox, outbox)
+
   handover = Handover { outgoing_start: outgoing.start, successor }
   for member in outgoing.members {
     if @has(member) { publish_handover(@keys[member].sign(handover), edit outbox) }
@@ -88,6 +106,8 @@ pub fn Coalition.answer_game(
   outcome: Outcome,
   edit outbox: List<Letter>,
 ) {
+  claim @signed_additions(old outbox, outbox)
+
   if @tactic == :stall { return }
   term_start = @usurped.get(game.committee) else circle.term_starts[game.committee]
   verdict = Verdict { game, outcome: falsified(outcome), term_start }

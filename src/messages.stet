@@ -13,6 +13,15 @@ pub type ArchiveMessage = handover(Signature<Handover>) | verdict(Signature<Verd
 
 pub type Letter = to_server(ServerId, ServerMessage) | to_archive(ArchiveMessage)
 
+// Who signed the letter, if it's a signature.
+pub spec fn Letter.signer(self) -> ServerId? {
+  match self {
+    :to_server(_, :handover(signed)) | :to_archive(:handover(signed)) => signed.signer
+    :to_archive(:verdict(signed)) => signed.signer
+    :to_server(_, :join(_)) | :to_server(_, :report(_, _)) => none
+  }
+}
+
 // A signature on a handover goes to each incoming member, and to the archive.
 pub fn publish_handover(signature: Signature<Handover>, edit outbox: List<Letter>) {
   for member in signature.statement.successor.members {

@@ -21,10 +21,20 @@ pub type Network<T> {
   pub readonly now: Time = 0,
   pub readonly traffic: Traffic = Traffic {},
   arrivals: Map<Time, List<T>> = Map(),
-  arrival_times: Heap<Time> = Heap(),  // the keys of `arrivals`
+  arrival_times: Heap<Time> = Heap(),                         // the keys of `arrivals`
+  pub readonly carried: ProofOnly<List<T>> = proof_only([]),  // every message that has been sent
+}
+  claim every _, due in @arrivals {
+    every message in due { is_among(message, @carried) }
+  }
+
+pub spec fn is_among<T: Exact>(message: T, messages: [T]) -> Bool {
+  any other in messages { identical(other, message) }
 }
 
 pub fn Network.new<T>(conditions: Conditions, take rng: random.Rng) -> Network<T> {
+  claim result.carried.is_empty()
+
   Network { conditions, rng }
 }
 
@@ -35,7 +45,9 @@ fn Network.loses(edit self) -> Bool { @rng.below(100) < @conditions.loss }
 // Plays out all the attempts at once, since none depends on anything that happens meanwhile.
 pub fn Network.send<T: Copy + Owned>(edit self, message: T) {
   from message
+  claim identical(@carried, old @carried + [message])
 
+  @carried = proof_only(@carried + [message])
   var sent_at = @now, has_arrived = false
   loop {
     @traffic.sent += 1
@@ -54,6 +66,8 @@ pub fn Network.send<T: Copy + Owned>(edit self, message: T) {
 }
 
 fn Network.schedule(edit self, time: Time, take message: T) {
+  proved require is_among(message, @carried)
+
   edit due = @arrivals.get_or_insert(time, [])
   if due.is_empty() { @arrival_times.push(time, is_earlier) }
   due.push(message)
@@ -65,6 +79,12 @@ pub fn Network.is_idle(self) -> Bool { @arrival_times.is_empty() }
 // moves the clock on to the deadline instead.
 pub fn Network.next_arrivals(edit self, deadline: Time) -> List<T>? {
   require deadline >= @now
+
+  // Only what was sent arrives.
+  claim identical(@carried, old @carried)
+  claim if result is some(messages) {
+    every message in messages { is_among(message, @carried) }
+  }
 
   if @arrival_times.peek() is some(time) and time <= deadline {
     @now = time
