@@ -1,7 +1,8 @@
 // Words the details of a simulation: what happened in each period, and the evidence for one game.
 import ./circle { Circle, Join, Term }
 import ./signing { Tally }
-import ./simulation { Played, Simulation }
+import ./simulation { Simulation }
+import ./statements { Played }
 
 // A line for each join and each game, in order.
 pub fn log(run: Simulation) -> Text {

@@ -114,29 +114,68 @@ pub fn Ledger.add_result(edit self, certificate: Tally<Verdict>) -> ignorable Bo
   true
 }
 
-// Whatever colluders sign, they can't put a false term or a false result in the ledger of a
-// committee that's never compromised, so long as honest servers sign only what's true.
+// Whatever colluders sign, they can't put a false term or a false result in the ledger for any
+// period up to `until`, so long as they're no quorum by then and honest servers sign only what's
+// true.
 pub proof fn colluders_forge_nothing(
   ledger: Ledger,
-  colluders: [ServerId],
-  true_terms: [Term],
-  true_verdicts: [Verdict],
+  until: Period,
+  is_colluder: fn(ServerId) -> Bool,
+  is_true_term: fn(Term) -> Bool,
+  is_true_verdict: fn(Verdict) -> Bool,
 ) {
-  require true_terms.has(ledger.terms[0])
-  require every term in true_terms {
-    3 * term.members.count(member => colluders.has(member)) < term.members.size
+  require is_true_term(ledger.terms[0])
+  require every term in ledger.terms {
+    if is_true_term(term) and term.start <= until {
+      3 * term.members.count(is_colluder) <= 2 * term.members.size
+    }
   }
 
   require every certificate in ledger.handovers {
-    true_terms.has(certificate.statement.successor)
-      or every signer in certificate.signers { colluders.has(signer) }
+    is_true_term(certificate.statement.successor)
+      or every signer in certificate.signers { is_colluder(signer) }
   }
 
   require every _, certificate in ledger.results {
-    true_verdicts.has(certificate.statement)
-      or every signer in certificate.signers { colluders.has(signer) }
+    is_true_verdict(certificate.statement)
+      or every signer in certificate.signers { is_colluder(signer) }
   }
 
-  claim every term in ledger.terms { true_terms.has(term) }
-  claim every _, certificate in ledger.results { true_verdicts.has(certificate.statement) }
+  claim every term in ledger.terms {
+    if term.start <= until { is_true_term(term) }
+  }
+
+  claim every game, certificate in ledger.results {
+    if game.period <= until { is_true_verdict(certificate.statement) }
+  }
+
+  prove every i, certificate in ledger.handovers {
+    if is_true_term(ledger.terms[i]) and ledger.terms[i].start <= until {
+      is_true_term(ledger.terms[i + 1])
+    }
+  } by {
+    quorum_has_an_honest_signer(ledger.terms[i].members, certificate.signers, is_colluder)
+  }
+
+  prove every i in 0..ledger.terms.size {
+    if ledger.terms[i].start <= until { is_true_term(ledger.terms[i]) }
+  }
+
+  prove every game, certificate in ledger.results {
+    if game.period <= until { is_true_verdict(certificate.statement) }
+  } by {
+    quorum_has_an_honest_signer(certificate.term.members, certificate.signers, is_colluder)
+  }
+}
+
+proof fn quorum_has_an_honest_signer(
+  members: [ServerId],
+  signers: [ServerId],
+  is_colluder: fn(ServerId) -> Bool,
+) {
+  claim if is_endorsed(members, signers) and 3 * members.count(is_colluder) <= 2 * members.size {
+    any signer in signers { not is_colluder(signer) }
+  }
+
+  counts_overlap(members, member => signers.has(member), member => not is_colluder(member))
 }

@@ -3,7 +3,7 @@ import ./circle { Circle, Committee, Period, ServerId }
 import ./messages { Letter, ServerMessage }
 import ./signing { Tally, is_endorsed }
 import ./statements { Handover, Verdict }
-import ./truth { Timeline, is_part_of, is_true_handover, sits }
+import ./truth { Timeline, Truth, is_part_of, is_true_handover, sits }
 
 pub spec data Memory {
   server: ServerId,
@@ -108,4 +108,32 @@ pub spec fn Memory.permits_additions(self, before: [Letter], outbox: [Letter]) -
 pub proof fn permission_lasts(earlier: Memory, later: Memory, letter: Letter) {
   about earlier.permits(letter), later.extends(earlier)
   claim if later.extends(earlier) and earlier.permits(letter) { later.permits(letter) }
+}
+
+// The server began from a true circle, and has heard nothing false except from colluders.
+pub spec fn Memory.is_informed_by(self, truth: Truth) -> Bool {
+  truth.circles.get(@first.period) == @first
+    and every message in @heard { truth.allows(:to_server(@server, message)) }
+}
+
+// Such a server has worked out only true circles, so all that it may sign is true.
+pub proof fn honest_server_sends_only_truth(memory: Memory, truth: Truth) {
+  require memory.follows_joins(), truth.follows_joins(), memory.is_informed_by(truth)
+  claim is_part_of(memory.circles, truth.circles)
+  claim every letter: Letter {
+    if memory.permits(letter) { truth.allows(letter) }
+  }
+
+  prove every period: Period {
+    if memory.circles.get(period) is some(circle) { truth.circles.get(period) == circle }
+  } by {
+    circle_is_true(memory, truth, period)
+  }
+}
+
+proof fn circle_is_true(memory: Memory, truth: Truth, period: Period) {
+  require memory.follows_joins(), truth.follows_joins(), memory.is_informed_by(truth)
+  claim if memory.circles.get(period) is some(circle) { truth.circles.get(period) == circle }
+
+  if period > 0 { circle_is_true(memory, truth, period - 1) }
 }

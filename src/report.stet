@@ -2,8 +2,9 @@
 import unicode
 import ./circle { Committee, Period }
 import ./shares { Share }
-import ./simulation { Played, Scenario, Simulation }
+import ./simulation { Scenario, Simulation }
 import ./truth { is_compromised }
+import ./statements { Played }
 
 // How the archive's result compares with the game that was played.
 table Fate  | label: Str {
@@ -58,7 +59,7 @@ fn describe(share: Share) -> Text {
 
 spec fn was_ever_compromised(run: Simulation, committee: Committee) -> Bool {
   any period: Period {
-    is_compromised(run.circles, run.scenario.colluders, committee, period)
+    is_compromised(run.truth.circles, run.scenario.colluders, committee, period)
   }
 }
 

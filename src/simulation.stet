@@ -5,13 +5,14 @@ import random
 import ./archive { Archive }
 import ./circle { Circle, Committee, Divisions, Join, Layout, Period, ServerId }
 import ./coalition { Coalition, Tactic }
+import ./memory { honest_server_sends_only_truth }
 import ./messages { Letter }
 import ./network { Conditions, Network, Time }
 import ./server { Server }
 import ./shares { Share, Watch }
 import ./signing { Key }
-import ./statements { Game, Outcome }
-import ./truth { Timeline, is_compromised }
+import ./statements { Game, Outcome, Played }
+import ./truth { Truth, is_compromised }
 
 pub data Scenario {
   layout: Layout,
@@ -31,8 +32,6 @@ pub fn Scenario.game_count(self) -> i128 {
   i128(@games_per_period) * (1 + Int(@rejoins) + @newcomers)
 }
 
-pub data Played { game: Game, outcome: Outcome }
-
 pub type Simulation {
   pub readonly scenario: Scenario,
   pub readonly founding: Circle,
@@ -47,31 +46,42 @@ pub type Simulation {
   // Each has its own stream, so that changing the games or the network doesn't change the joins.
   beacon: random.Rng,
   players: random.Rng,
-  pub readonly circles: ProofOnly<Timeline>,
+  pub readonly truth: ProofOnly<Truth>,
 }
+  // `truth` is this run's own history.
+  claim @truth.colluders == @scenario.colluders and @coalition.size() == @scenario.colluders
+  claim @truth.joins == @joins and @truth.played == @played
+  claim every index, played in @played {
+    played.game.number == index + 1 and played.game.committee < @scenario.layout.committees
+  }
+
   // There's a circle for each period so far, which that period's join made of the one before.
-  claim @circles.get(0) == @founding and @circles.get(@joins.size) == @circle
+  claim @truth.follows_joins()
+  claim @truth.circles.get(0) == @founding and @truth.circles.get(@joins.size) == @circle
   claim every period: Period {
-    if @circles.get(period) is some(circle) {
+    if @truth.circles.get(period) is some(circle) {
       period <= @joins.size and circle.period == period and circle.layout == @scenario.layout
     } else {
       period > @joins.size
     }
   }
 
-  claim every period, join in @joins {
-    @circles.get(period) is some(before)
-      and @circles.get(period + 1) is some(next)
-      and before.leads_to(join, next)
-  }
-
   // Every committee's share has been measured in every period.
   claim @watches.size == @scenario.layout.committees
   claim every committee, watch in @watches {
     watch.history.size == @joins.size + 1 and every period, share in watch.history {
-      @circles.get(period) is some(circle)
+      @truth.circles.get(period) is some(circle)
         and is_share_of(share, circle, committee, @scenario.colluders)
     }
+  }
+
+  // The nodes began from the true circle, and nothing false has been sent except by colluders.
+  claim every letter in @network.carried { @truth.allows(letter) }
+  claim every server in @honest { server.memory.is_informed_by(@truth) }
+  claim every message in @archive.heard { @truth.allows(:to_archive(message)) }
+  claim @archive.ledgers.size == @scenario.layout.committees
+  claim every committee, ledger in @archive.ledgers {
+    ledger.terms[0].committee == committee and @founding.has_term(ledger.terms[0])
   }
 
 spec fn is_share_of(share: Share, circle: Circle, committee: Committee, colluders: Size) -> Bool {
@@ -83,11 +93,11 @@ spec fn is_share_of(share: Share, circle: Circle, committee: Committee, colluder
 pub fn Simulation.compromised_in(self, committee: Committee) -> Period? {
   require committee < @watches.size
   claim if result is some(first) {
-    is_compromised(@circles, @scenario.colluders, committee, first)
+    is_compromised(@truth.circles, @scenario.colluders, committee, first)
   }
 
   claim every period: Period {
-    if is_compromised(@circles, @scenario.colluders, committee, period) {
+    if is_compromised(@truth.circles, @scenario.colluders, committee, period) {
       result is some(first) and first <= period
     }
   }
@@ -145,7 +155,7 @@ fn Simulation.new(scenario: Scenario) -> Simulation {
     honest,
     beacon,
     players: random.stream(scenario.seed, 1),
-    circles: proof_only(SpecMap<Period, Circle>().with_entry(0, circle)),
+    truth: proof_only(Truth.new(scenario.colluders, circle)),
   }
 }
 
@@ -192,8 +202,11 @@ fn Simulation.begin_period(edit self, joiner: ServerId) {
   }
 
   @joins.push(join)
-  @circles = proof_only(@circles.with_entry(next.period, next))
+  @truth = proof_only(
+    Truth { ..@truth, circles: @truth.circles.with_entry(next.period, next), joins: @joins }
+  )
   @circle = next
+  prove @truth.extends(old @truth)
   @send_all(outbox)
 }
 
@@ -204,6 +217,9 @@ fn Simulation.play_games(edit self) {
     game = Game { number: @played.size + 1, period: @circle.period, committee }
     outcome = Outcome.all[@players.below(Outcome.all.size)]
     @played.push(Played { game, outcome })
+    spec earlier = @truth
+    @truth = proof_only(Truth { ..@truth, played: @played })
+    prove @truth.extends(earlier)
     var outbox = @circle.members(committee).map(id => Letter.to_server(id, :report(game, outcome)))
     @coalition.answer_game(@circle, game, outcome, edit outbox)
     @send_all(outbox)
@@ -211,6 +227,8 @@ fn Simulation.play_games(edit self) {
 }
 
 fn Simulation.send_all(edit self, letters: [Letter]) {
+  proved require every letter in letters { @truth.allows(letter) }
+
   for letter in letters { @network.send(letter) }
 }
 
@@ -223,10 +241,13 @@ fn Simulation.deliver_next(edit self, deadline: Time) -> ignorable Bool {
   letters = @network.next_arrivals(deadline) else return false
   var outbox = List<Letter>()
   for letter in take letters {
+    invariant every sent in outbox { @truth.allows(sent) }
+
     match take letter {
       // Colluders know everything already, so they don't read their letters.
       :to_server(id, message) => if not @coalition.has(id) {
         @honest[id - @scenario.colluders].receive(message, edit outbox)
+        proof honest_server_sends_only_truth(@honest[id - @scenario.colluders].memory, @truth)
       }
       :to_archive(message) => @archive.receive(message)
     }

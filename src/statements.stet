@@ -11,6 +11,9 @@ pub table Outcome | score: Str {
   drawn           | "1/2-1/2"
 }
 
+// How a game really ended.
+pub data Played { game: Game, outcome: Outcome }
+
 // A verdict names the term in which it's signed. Successive terms share most of their members, so
 // without that, a reader who hadn't yet seen a handover would count it against the wrong term.
 pub data Verdict { game: Game, outcome: Outcome, term_start: Period }

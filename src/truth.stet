@@ -1,7 +1,8 @@
 // What's true of a run, and so what makes a signed statement true. This is only for proofs, and
 // none of it runs.
-import ./circle { Circle, Committee, Period, ServerId }
-import ./statements { Handover }
+import ./circle { Circle, Committee, Join, Period, ServerId, Term }
+import ./messages { Letter }
+import ./statements { Handover, Played, Verdict }
 
 // The circle in each period that someone knows of.
 pub type Timeline = SpecMap<Period, Circle>
@@ -47,4 +48,57 @@ pub spec fn is_compromised(
     and circle.roster(committee).size > 0
     and 3 * circle.roster(committee).count(member => member < colluders)
       >= circle.roster(committee).size
+}
+
+pub spec fn is_true_term(timeline: Timeline, term: Term) -> Bool {
+  timeline.get(term.start) is some(circle) and circle.has_term(term)
+}
+
+// What has really happened in a run so far.
+pub spec data Truth { colluders: Size, circles: Timeline, joins: List<Join>, played: List<Played> }
+
+pub spec fn Truth.new(colluders: Size, founding: Circle) -> Truth {
+  circles = SpecMap<Period, Circle>().with_entry(0, founding)
+  Truth { colluders, circles, joins: [], played: [] }
+}
+
+// Each join made the next period's circle of the one before.
+pub spec fn Truth.follows_joins(self) -> Bool {
+  every period, join in @joins {
+    @circles.get(period) is some(before)
+      and before.period == period
+      and @circles.get(period + 1) is some(next)
+      and before.leads_to(join, next)
+  }
+}
+
+pub spec fn Truth.extends(self, earlier: Truth) -> Bool {
+  @colluders == earlier.colluders
+    and is_part_of(earlier.circles, @circles)
+    and earlier.joins.is_prefix_of(@joins)
+    and earlier.played.is_prefix_of(@played)
+}
+
+// The game ended so, and the verdict names the term that served in its period.
+pub spec fn Truth.confirms(self, verdict: Verdict) -> Bool {
+  @played.has(Played { game: verdict.game, outcome: verdict.outcome })
+    and @circles.get(verdict.game.period) is some(circle)
+    and circle.term_starts.get(verdict.game.committee) == verdict.term_start
+}
+
+// Only a colluder's signature may be on something false.
+pub spec fn Truth.allows(self, letter: Letter) -> Bool {
+  match letter {
+    :to_server(_, :join(join)) => @joins.has(join)
+    :to_server(_, :report(game, outcome)) => @played.has(Played { game, outcome })
+    :to_server(_, :handover(signed)) | :to_archive(:handover(signed)) => {
+      signed.signer < @colluders or is_true_handover(@circles, signed.statement)
+    }
+    :to_archive(:verdict(signed)) => signed.signer < @colluders or @confirms(signed.statement)
+  }
+}
+
+pub proof fn allowance_lasts(earlier: Truth, later: Truth, letter: Letter) {
+  about earlier.allows(letter), later.extends(earlier)
+  claim if later.extends(earlier) and earlier.allows(letter) { later.allows(letter) }
 }
