@@ -1,6 +1,7 @@
 // Words what happened in a simulation.
 import unicode
 import ./circle { Committee, Period }
+import ./guarantees { is_sound_until, sound_committee_records_only_true_results }
 import ./shares { Share }
 import ./simulation { Scenario, Simulation }
 import ./truth { is_compromised }
@@ -14,6 +15,17 @@ table Fate  | label: Str {
 }
 
 fn fate_of(run: Simulation, played: Played) -> Fate {
+  // No game is counted as forged unless its committee had been compromised by then.
+  spec is_safe =
+    run.played.has(played) and is_sound_until(run, played.game.committee, played.game.period)
+  claim if is_safe { result != :forged }
+
+  prove if is_safe {
+    (run.archive.outcome_of(played.game) else played.outcome) == played.outcome
+  } by {
+    sound_committee_records_only_true_results(run, played)
+  }
+
   recorded = run.archive.outcome_of(played.game) else return :undecided
   if recorded == played.outcome { :genuine } else { :forged }
 }
