@@ -1,0 +1,168 @@
+// Replays the joins and games of whole runs on fresh nodes, with a worse network and worse
+// colluders than the simulator has. Any letter may come next, and colluders sign whatever they
+// like. Each signature of an honest server is checked as it's sent, against what that server had
+// been given.
+import random
+import ./archive { Archive }
+import ./circle { Committee, Period, Rule, ServerId, Term }
+import ./messages { Letter, ServerMessage, publish_handover }
+import ./model { Story, is_over_two_thirds, small_scenario }
+import ./server { Server }
+import ./signing { Key }
+import ./simulation { Simulation }
+import ./statements { Handover, Outcome, Played, Verdict }
+
+// The term that really serves in `period`, whether or not it was ever certified.
+fn true_term(stories: [Story], committee: Committee, period: Period) -> Term {
+  rosters = stories[committee].rosters
+  var start = period
+  while start > 0 and rosters[start - 1] == rosters[start] { start -= 1 }
+  Term { committee, start, members: Frozen.of(rosters[period]) }
+}
+
+fn true_handover(stories: [Story], successor: Term) -> Handover {
+  outgoing = true_term(stories, successor.committee, successor.start - 1)
+  Handover { outgoing_start: outgoing.start, successor }
+}
+
+type Referee {
+  stories: List<Story>,
+  played: List<Played>,
+  // Whose signatures on each handover a server has been given.
+  given: Map<(ServerId, Handover), Set<ServerId>> = Map(),
+  signed: List<Letter> = [],
+}
+
+fn Referee.note_delivery(edit self, server: ServerId, message: ServerMessage) {
+  if message is :handover(signature) {
+    @given.get_or_insert((server, signature.statement), Set()).add(signature.signer)
+  }
+}
+
+// The server is in the term, and has been given the certificate of the handover to it.
+fn Referee.check_mandate(self, server: ServerId, term: Term) {
+  expect term.members.has(server)
+  if term.start == 0 { return }
+  signers = @given.get((server, true_handover(@stories, term))) else Set<ServerId>()
+  outgoing = true_term(@stories, term.committee, term.start - 1).members
+  expect is_over_two_thirds(outgoing.count(member => signers.has(member)), outgoing.size)
+}
+
+fn Referee.check_letter(edit self, server: ServerId, letter: Letter) {
+  match letter {
+    :to_server(_, :handover(signature)) | :to_archive(:handover(signature)) => {
+      successor = signature.statement.successor
+      expect signature.signer == server
+      expect successor == true_term(@stories, successor.committee, successor.start)
+      expect signature.statement == true_handover(@stories, successor)
+      @check_mandate(server, true_term(@stories, successor.committee, successor.start - 1))
+    }
+    :to_archive(:verdict(signature)) => {
+      Verdict { game, outcome, term_start } = signature.statement
+      term = true_term(@stories, game.committee, game.period)
+      expect signature.signer == server
+      expect @played.has(Played { game, outcome }) and term_start == term.start
+      @check_mandate(server, term)
+    }
+    :to_server(_, :join(_)) | :to_server(_, :report(_, _)) => panic("a server posed as the world")
+  }
+
+  // The archive gets a copy of each signature, so this finds one that's made twice.
+  if letter is :to_archive(_) {
+    expect not @signed.has(letter)
+    @signed.push(letter)
+  }
+}
+
+// Every server hears of every game, so it has to know for itself which are its own.
+fn announcements(run: Simulation) -> List<Letter> {
+  var letters = List<Letter>()
+  for id in 0..run.circle.server_count() {
+    for join in run.joins { letters.push(:to_server(id, :join(join))) }
+    for played in run.played {
+      letters.push(:to_server(id, :report(played.game, played.outcome)))
+    }
+  }
+
+  letters
+}
+
+// For each period and game, all the colluders sign one statement, any part of which may be false.
+fn mischief(run: Simulation, stories: [Story], edit rng: random.Rng) -> List<Letter> {
+  keys = List.filled_by(run.scenario.colluders, id => Key.issue(id))
+  var letters = List<Letter>()
+  for period in 1..=run.joins.size {
+    committee = rng.below(stories.size)
+    members = stories[committee].rosters[period]
+    variants: List<List<ServerId>> = [
+      members,
+      members.filter(id => id < keys.size),
+      members + [0, 0, 0],
+      [],
+    ]
+    handover = Handover {
+      outgoing_start: true_term(stories, committee, period - 1).start / rng.between(1, 2),
+      successor: Term { committee, start: period, members: Frozen.of(variants[rng.below(4)]) },
+    }
+
+    for key in keys { publish_handover(key.sign(handover), edit letters) }
+  }
+
+  for played in run.played {
+    game = played.game
+    term = true_term(stories, game.committee, game.period / rng.between(1, 2))
+    verdict = Verdict { game, outcome: Outcome.all[rng.below(3)], term_start: term.start }
+    for key in keys { letters.push(:to_archive(:verdict(key.sign(verdict)))) }
+  }
+
+  letters
+}
+
+fn honest_servers(run: Simulation) -> Map<ServerId, Server> {
+  var servers = Map<ServerId, Server>(), circle = run.founding
+  for id in run.scenario.colluders..circle.server_count() {
+    servers[id] = Server.founder(Key.issue(id), circle)
+  }
+
+  for join in run.joins {
+    if join.server == circle.server_count() {
+      servers[join.server] = Server.newcomer(Key.issue(join.server), circle)
+    }
+
+    circle = circle.after(join)
+  }
+
+  servers
+}
+
+test "servers sign only what's true and certified, and a sound committee decides every game" (
+  seed: u64,
+  rule: Rule,
+) {
+  run = simulation.run(small_scenario(seed, rule, :stall))
+  stories = model.stories(run)
+  var rng = random.stream(seed, 3), servers = honest_servers(run)
+  var archive = Archive.new(List.filled_by(stories.size, at => true_term(stories, at, 0)))
+  var referee = Referee { stories, played: run.played }
+  var pending = announcements(run) + mischief(run, stories, edit rng)
+  while not pending.is_empty() {
+    letter = pending.swap_remove(rng.below(pending.size))
+    if rng.below(10) == 0 { pending.push(letter) }
+    match letter {
+      :to_archive(message) => archive.receive(message)
+      :to_server(id, message) => if edit servers.get(id) is some(server) {
+        var outbox = List<Letter>()
+        referee.note_delivery(id, message)
+        server.receive(message, edit outbox)
+        for sent in outbox { referee.check_letter(id, sent) }
+        pending.append(outbox)
+      }
+    }
+  }
+
+  for played in run.played {
+    compromised_in = stories[played.game.committee].compromised_in
+    if compromised_in is some(period) and period <= played.game.period { continue }
+    expect archive.outcome_of(played.game) == played.outcome
+  }
+}
