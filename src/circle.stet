@@ -41,6 +41,11 @@ fn Layout.region_at(self, position: Position) -> Int {
 
 // Whether a newcomer that lands at `landing` displaces a server at `position`.
 pub fn Layout.displaces(self, landing: Position, position: Position) -> Bool {
+  // Under the cuckoo rule, it displaces just those in the same region.
+  spec regions = @committees * @regions_per_committee
+  claim result
+    == (@rule == :cuckoo and landing * regions / full_turn == position * regions / full_turn)
+
   // A newcomer only ever displaces members of the committee that it joins.
   claim if result { @committee_at(landing) == @committee_at(position) }
 
@@ -85,7 +90,7 @@ pub fn Circle.server_count(self) -> Size { @positions.size }
 
 pub fn Circle.committee_of(self, server: ServerId) -> Committee {
   require server < @server_count()
-  claim result < @layout.committees
+  claim result < @layout.committees and result == @layout.committee_at(@positions[server])
 
   @layout.committee_at(@positions[server])
 }
