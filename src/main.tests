@@ -1,6 +1,8 @@
 // These tests run the real main on a simulated machine.
 import server/scenarios { CommandResult, run_command }
 import ./model { Fate, Story, small_scenario }
+import ./simulation { Simulation }
+import ./statements { Played }
 
 fn with_tool(scene: fn()) { scenarios.run(main, autostart: false, scene) }
 
@@ -216,5 +218,98 @@ test "a committee that touches exactly one third in a later period is reported" 
     ).stdout
     expect output.contains("3/9 = 33.3%") and output.contains("  COMPROMISED in period 2\n")
     expect output.contains("\ncompromised: 1 of 2 committees\n")
+  })
+}
+
+fn spaced(numbers: [Size]) -> Text {
+  if numbers.is_empty() { "none" } else { numbers.map(number => "{number}").join(" ") }
+}
+
+fn expected_join_line(run: Simulation, stories: [Story], period: Size) -> Text {
+  positions = model.positions_by_period(run)
+  joiner = run.joins[period - 1].server
+  servers = List.filled_by(positions[period - 1].size, server => server)
+  displaced = servers.count(server => {
+    server != joiner and positions[period][server] != positions[period - 1][server]
+  })
+
+  who = if joiner < run.scenario.founders { "colluder" } else { "newcomer" }
+  landing = model.part_of(positions[period][joiner], stories.size)
+  changed = List
+    .filled_by(stories.size, committee => Size(committee))
+    .filter(at => stories[at].rosters[period] != stories[at].rosters[period - 1])
+  "period {period}: {who} {joiner} lands in committee {landing} and displaces {displaced}; "
+    + "handovers due: {spaced(changed)}"
+}
+
+table wording(fate: Fate) -> Str {
+  :genuine   => "certified it, by "
+  :forged    => "FORGED "
+  :undecided => "left it undecided"
+}
+
+fn check_game_line(line: Str, played: Played, stories: [Story]) {
+  game = played.game
+  opening = "game {game.number} ended {played.outcome.score}, and committee {game.committee}"
+  expect line.starts_with("{opening} {wording(stories[game.committee].fates[game])}")
+}
+
+test "the log agrees with the model" (seed: u64, rule: Rule, tactic: Tactic) with scenarios {
+  scenario = small_scenario(seed, rule, tactic)
+  run = simulation.run(scenario)
+  stories = model.stories(run)
+  with_tool(() => {
+    output = run_command("{arguments_for(scenario)} --log").stdout
+    lines = output.cut_text("\n\n").0.lines()
+    stride = 1 + Int(scenario.games_per_period)
+    expect lines.size == stride * (1 + run.joins.size)
+    for period in 1..=run.joins.size {
+      expect lines[period * stride] == expected_join_line(run, stories, period)
+    }
+
+    for played in run.played {
+      check_game_line(lines[played.game.number + played.game.period].trim(), played, stories)
+    }
+  })
+}
+
+// The smallest number of signers that's more than two thirds, which is when a certificate is made.
+fn quorum_of(members: [Size]) -> Text { "{2 * members.size / 3 + 1} of {members.size}" }
+
+test "a trace leads from the founders to a quorum of the game's committee" (
+  seed: u64,
+  tactic: Tactic,
+  choice: u16,
+) with scenarios {
+  scenario = Scenario { ..small_scenario(seed, :cuckoo, tactic), games_per_period: 2 }
+  run = simulation.run(scenario)
+  stories = model.stories(run)
+  played = run.played[Int(choice) % run.played.size]
+  story = stories[played.game.committee]
+  chain = story.chain.filter(((start, _)) => start <= played.game.period)
+  with_tool(() => {
+    output = run_command("{arguments_for(scenario)} --trace {played.game.number}").stdout
+    lines = output.cut_text("\n\n").0.lines()
+    expect lines[0]
+      == "period 0: committee {played.game.committee} is founded by {spaced(chain[0].1)}"
+    for at in 1..chain.size {
+      (outgoing, (start, incoming)) = (chain[at - 1].1, chain[at])
+      joined = spaced(incoming.filter(id => not outgoing.has(id)))
+      left = spaced(outgoing.filter(id => not incoming.has(id)))
+      expect lines[at]
+        == "period {start}: handed over by {quorum_of(outgoing)}; in: {joined}; out: {left}"
+    }
+
+    game_line = lines[chain.size].trim_prefix("period {played.game.period}: ")
+    check_game_line(game_line, played, stories)
+    if story.fates[played.game] == :undecided {
+      expect lines.size == chain.size + 1
+    } else {
+      members = chain[chain.size - 1].1
+      endorsers = members.filter(id => lines[chain.size + 1].words().has("{id}"))
+      expect lines[chain.size + 1..] == ["endorsers: {spaced(endorsers)}"]
+      expect model.is_over_two_thirds(endorsers.size, members.size)
+      expect game_line.ends_with(", by {endorsers.size} of {members.size}")
+    }
   })
 }
