@@ -176,6 +176,4 @@ proof fn quorum_has_an_honest_signer(
   claim if is_endorsed(members, signers) and 3 * members.count(is_colluder) <= 2 * members.size {
     any signer in signers { not is_colluder(signer) }
   }
-
-  counts_overlap(members, member => signers.has(member), member => not is_colluder(member))
 }

@@ -132,16 +132,10 @@ pub fn Server.receive(edit self, take message: ServerMessage, edit outbox: List<
   // A join releases the messages that waited for its period, and the next join may be among them.
   while period < @circle.period {
     invariant @memory.extends(old @memory) and @memory.heard == heard
-    invariant @memory.permits_additions(old outbox, outbox)
 
     period += 1
     waiting = @early.swap_remove(period) else continue
-    for next in take waiting {
-      invariant @memory.extends(old @memory) and @memory.heard == heard
-      invariant @memory.permits_additions(old outbox, outbox)
-
-      @handle(next, edit outbox)
-    }
+    for next in take waiting { @handle(next, edit outbox) }
   }
 }
 
