@@ -162,7 +162,7 @@ pub fn Circle.after(self, join: Join) -> Circle {
     }
   }
 
-  // Any other committee's term goes on.
+  // A committee that doesn't begin a new term keeps the one that it had.
   claim every committee in 0..@layout.committees {
     if not result.has_new_term(committee) {
       result.term_starts[committee] == @term_starts[committee]

@@ -55,6 +55,9 @@ pub fn Tally.add<T: Equal>(edit self, signature: Signature<T>) {
 pub fn Tally.is_certified(self) -> Bool {
   claim if result { is_endorsed(@term.members, @signers) }
 
+  // Nobody counts twice, even if the term lists them twice.
+  claim if result { 3 * @signers.size > 2 * @term.members.size }
+
   // A quorum is always enough. Only a term that colluders made up can list a member twice.
   claim if @term.members.all_distinct(member => member) and is_endorsed(@term.members, @signers) {
     result
