@@ -55,18 +55,33 @@ The network delays, loses, repeats and reorders messages, and joins don't wait f
 
 ## What's proved
 
+Of whole runs, whatever the network delays, repeats or reorders, and whatever the colluders sign with their own keys:
+
+- Until a committee is compromised, the archive holds only its true memberships, and any result that it holds for one of its games is how that game ended. More than two thirds of the committee's true members in that period endorsed it (src/guarantees.stet).
+- Honest servers work out only true circles, and send only true handovers and verdicts.
+- Every committee's share is measured in every period, on the true circle. The one kept as its worst is the largest, and it's marked as compromised from the first that reaches one third.
+- A committee's status begins with "COMPROMISED" if it was ever at least one third dishonest, and otherwise with "sound". The count of compromised committees follows the same rule.
+
+Of the parts:
+
 - Every server on the circle is in exactly one committee.
-- A join moves the newcomer, and the servers that it displaces, to the places that the shared randomness gives. Nobody else moves. Any committee that gains or loses a member begins a new term.
-- A signature counts only once, only from a member, and only for the statement that was signed.
-- Each result in a committee's ledger was endorsed by more than two thirds of the members that the ledger's chain gives for the game's period, and adding to the ledger never changes it. Each link of that chain was signed by more than two thirds of the members before it.
-- If a committee always stays under one third dishonest, and honest servers sign only what's true, its ledger holds no false membership and no false result. Any two quorums of such a committee share an honest member.
-- Of the shares that are measured for a committee, the one kept as its worst is the largest, and it's marked as compromised from the first that reaches one third.
+- A join moves the newcomer and, under the cuckoo rule, just the servers in the region where it lands, to the places that the shared randomness gives. Any committee that gains or loses a member begins a new term.
+- An honest server sends no signature for a term unless it's a member of it. Except in the founders' term, it must first have been given signatures on that term's true handover from more than two thirds of the outgoing members (src/memory.stet).
+- A signature counts only once, only from a member, and only for the statement that was signed. More than two thirds of the members are needed, and are enough unless a made-up term lists someone twice.
+- Even in a compromised committee, each outcome that the archive gives was signed by more than two thirds of the members that its chain gives for the game's period. Each link of that chain was signed by more than two thirds of the members before it. All those signatures really arrived, and no later message changes a link or a result.
+- A ledger accepts every valid certificate that it's offered, and no other.
+- Any two quorums of a committee that's under one third dishonest share an honest member.
+- Given each committee's share, the colluder who's chosen to rejoin sits where it's smallest.
+
+The proofs stop there. They say that nothing false is recorded, and not that anything is. They take signatures to be ideal, and the simulator to be the only sender of joins and game reports. They don't show that a run ends, or rule out a panic: indexes and overflow that aren't proved safe are checked as it runs.
 
 ## What's only tested
 
-- That honest servers do sign only what's true, once, and not before their handover is certified.
-- That valid certificates are accepted, so that a committee that's never compromised decides every game.
-- That all servers arrive at the same circle, that each committee's share is measured in every period, and that the report prints these correctly.
-- The network, and what the colluders do.
+- That a committee decides every game until it's compromised. That takes the network to deliver each letter, the servers to sign once they may, and the archive to offer each complete certificate to its ledger.
+- That an honest server signs each statement only once, and endorses only the first outcome that it hears.
+- That a committee begins a new term only if its members changed.
+- That places, outcomes and the order of joins are random, and that for one seed the joins don't depend on the tactic, the games or the network.
+- The colluders' tactics, and that the colluder who's chosen is the one who rejoins.
+- The options, and the rest of what's printed: the report's figures, periods and layout, the log and the trace.
 
-Whole runs on random small communities and bad networks are compared with a plain model, in src/simulation.tests. Whether the cuckoo rule keeps a committee under one third is a matter of chance, which the simulator measures and nothing guarantees.
+Whole runs on random small communities and bad networks are compared with a plain model (src/model.tests), and so are the report, the log and the trace that the command prints for them. src/protocol.tests replays such runs with letters in any order and colluders who sign false handovers and verdicts, and checks each honest signature as it's sent. Whether the cuckoo rule keeps a committee under one third is a matter of chance, which the simulator measures and nothing guarantees.
