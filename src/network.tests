@@ -42,3 +42,11 @@ test "nothing is delivered past the deadline" {
   expect network.next_arrivals(50) is none
   expect network.next_arrivals(51) == [7]
 }
+
+fn copies_held(network: Network<Int>) -> Int { network.arrivals.values().sum(due => due.size) }
+
+test "at the worst loss, the network holds no more than it was given to carry" {
+  var network = Network.new<Int>(Conditions { max_delay: 40, loss: 99 }, random.new(1))
+  for message in 0..20 { network.send(message) }
+  expect copies_held(network) == 20
+}
