@@ -50,3 +50,37 @@ test "at the worst loss, the network holds no more than it was given to carry" {
   for message in 0..20 { network.send(message) }
   expect copies_held(network) == 20
 }
+
+// How many numbers a generator has given since it was made from `seed`.
+fn draws_made(rng: random.Rng, seed: u64) -> Int {
+  var replay = random.new(seed), draws = 0
+  while replay.stand_in() != rng.stand_in() {
+    _ = replay.next()
+    draws += 1
+  }
+
+  draws
+}
+
+test "however bad the network, it holds one copy of a message at a time" (
+  conditions: Conditions,
+  seed: u64,
+) {
+  var network = Network.new<Int>(conditions, random.new(seed))
+  for message in 0..5 { network.send(message) }
+  loop {
+    expect copies_held(network) <= 5
+    if network.next_arrivals(Int.max_value()) is none { break }
+  }
+}
+
+// Random draws stand in for time. A copy needs about three: for the losses before it, for its delay
+// and for its acknowledgment.
+test "however bad the network, its work is in step with the copies that arrive" (
+  conditions: Conditions,
+  seed: u64,
+) {
+  var network = Network.new<Int>(conditions, random.new(seed))
+  arrived = carry(edit network, 5)
+  expect draws_made(network.rng, seed) <= 4 * arrived.size
+}
