@@ -100,7 +100,7 @@ test "the log, and a result traced to the founders" with scenarios {
 
       compromised: 0 of 2 committees
       results: 5 true, 0 forged, 0 undecided
-      network: 538 sent, 24 lost, 30 repeated, in 577 ms
+      network: 543 sent, 31 lost, 28 repeated, in 618 ms
 
       """
   })

@@ -35,6 +35,21 @@ test "at a loss of half, a message takes four tries and arrives twice, on averag
   expect 3800 <= network.traffic.sent <= 4200
 }
 
+test "attempts and acknowledgments are both lost at the rate that's asked for" {
+  loss = each(1, 5, 30, 80, 99)
+  var network = Network.new<Int>(Conditions { max_delay: 10, loss }, random.new(1))
+  arrived = carry(edit network, Size(400 * (100 - loss)))
+  traffic = network.traffic
+  expect (100.0 * F64(traffic.lost) / F64(traffic.sent)).round() == F64(loss)
+  expect (100.0 * F64(traffic.repeated) / F64(arrived.size)).round() == F64(loss)
+}
+
+test "each attempt comes a round trip after the one before" (loss: LossPercent, seed: u64) {
+  var network = Network.new<Int>(Conditions { max_delay: 1, loss }, random.new(seed))
+  arrived = carry(edit network, 1)
+  expect arrived[arrived.size - 1].0 == 2 * (network.traffic.sent - 1) + 1
+}
+
 test "nothing is delivered past the deadline" {
   var network = Network.new<Int>(Conditions { max_delay: 1, loss: 0 }, random.new(1))
   expect network.next_arrivals(50) is none and network.now == 50

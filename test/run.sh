@@ -23,3 +23,10 @@ diff random again
   --period 10 --delay 200 --loss 20 --trace 101 > large
 expect_line large '^period 100: game 101 .* certified it'
 expect_line large '^results: 101 true, 0 forged, 0 undecided$'
+
+# The worst network changes nothing but the traffic.
+for loss in 0 99; do
+  "$PROGRAM" --servers 128 --committees 8 --colluders 30 --rejoins 40 --log --loss $loss > lossy
+  grep -v '^network: ' lossy > "loss-$loss"
+done
+diff loss-0 loss-99
