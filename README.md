@@ -41,7 +41,14 @@ A game's result is *true* or *forged* according to whether it's how the game end
 | `stall` | nothing | games are undecided, and the next handover *stalls* the committee for good | the same |
 | `usurp` | as for `lie`, and handovers to themselves | games are undecided | results are forged, and the committee is *usurped* for good |
 
-The default run takes about 3 s. Each server has its own copy of the circle, so memory grows with the square of their number: 8,192 servers take about 600 MB, and a tenth of a second for each join.
+The default run takes about 4 s and 30 MB. Nothing refuses a run that's too large for the machine, and these cost the most:
+
+| Cost | Example |
+|-|-|
+| Each server has its own copy of the circle, so memory grows with the square of their number. | `--servers 8192 --committees 128` takes 700 MB, and a tenth of a second for each join. |
+| In a handover, each outgoing member writes to each incoming one, so large committees are slow. | `--servers 8192`, in the default 16 committees, takes 1 GB, and 5 s for each join. |
+| Every copy of a message is delivered, and at the worst loss there are a hundred of each. | `--loss 99` takes 14 minutes and 800 MB. |
+| Every result is kept, and so is every handover that a stalled committee waits for. | `--games 1000` takes 3 GB, and `--tactic stall --rejoins 20000` takes 1.3 GB. |
 
 ## How it works
 
