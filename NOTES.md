@@ -1,8 +1,10 @@
 # Notes
 
 ## Open questions about the spec
+- **Who is "that period's committee", once colluders have usurped it?** Whoever its certified handovers name, since the archive never sees the circle. So from then on, rule 3 below holds only of those members, and rule 1 only of the true circle. With `--servers 4 --committees 1 --colluders 3 --rejoins 0 --newcomers 9 --tactic usurp --trace 10`, it accepts a forged result from 3 servers when the true committee has 13. A usurper that moves elsewhere can endorse results for two committees in one period. The report does call the committee compromised and usurped. The alternative is for the archive to work out the circle from the public joins and refuse any other successor, so that such a committee would stall.
+- **Does a game that a compromised committee leaves undecided get another vote?** No. It stays undecided, even if the committee recovers in the next period. The alternative is to put it to a later term, as a game of that term's period.
 - **Does a join pause all voting, or only the affected committees'?** Only theirs. A committee whose members didn't change keeps its mandate and goes on voting.
-- **What becomes of a committee that can't certify its handover?** The spec gives no way to recover, and any would skip a link of the chain. So that committee never votes again, and is reported as stalled. The others go on.
+- **What becomes of a committee that can't certify its handover?** The spec gives no way to recover, and any would skip a link of the chain. So that committee never votes again, and is reported as stalled. It's still given its turn of the games, which all go undecided. The others go on.
 - **Does the run stop when a committee is compromised?** No. It goes on, to show what the colluders make of it, and the committee stays reported even if later joins thin them out.
 
 ## Rules that must always hold
@@ -27,4 +29,4 @@
 - A committee that a rejoin leaves empty has a share of zero, and stalls at its next handover.
 - The report's sizes and shares are those of the true circle, even for a committee that's stalled or usurped. Percentages are rounded down, and of equal worst shares the earliest is shown.
 - A lost message is sent again until it's acknowledged, and a run ends when all have arrived. So `--loss` has to be below 100.
-- The exit code is 0 for a finished run, whatever became of the committees, and 2 for bad options.
+- The exit code is 0 for a finished run, whatever became of the committees, 1 if the report couldn't be written in full, and 2 for bad options.

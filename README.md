@@ -75,10 +75,10 @@ Of the parts:
 - A join moves the newcomer and, under the cuckoo rule, just the servers in the region where it lands, to the places that the shared randomness gives. Any committee that gains or loses a member begins a new term.
 - An honest server sends no signature for a term unless it's a member of it. Except in the founders' term, it must first have been given signatures on that term's true handover from more than two thirds of the outgoing members (src/memory.stet).
 - A signature counts only once, only from a member, and only for the statement that was signed. More than two thirds of the members are needed, and are enough unless a made-up term lists someone twice.
-- Even in a compromised committee, each outcome that the archive gives was signed by more than two thirds of the members that its chain gives for the game's period. Each link of that chain was signed by more than two thirds of the members before it. All those signatures really arrived, and no later message changes a link or a result.
+- Even in a compromised committee, each outcome that the archive gives was signed by more than two thirds of the members that its chain gives for the game's period. Each link of that chain was signed by more than two thirds of the members before it. All those signatures really arrived, and no later message changes a link or a result. But once a committee is usurped, the members that its chain gives aren't its true ones.
 - A ledger accepts every valid certificate that it's offered, and no other.
 - Any two quorums of a committee that's under one third dishonest share an honest member.
-- Given each committee's share, the colluder who's chosen to rejoin sits where it's smallest.
+- Given each committee's share, no colluder sits where it's smaller than for the one who's chosen to rejoin.
 
 The proofs stop there. They say that nothing false is recorded, and not that anything is. They take signatures to be ideal, and the simulator to be the only sender of joins and game reports. They don't show that a run ends, or rule out a panic: indexes and overflow that aren't proved safe are checked as it runs.
 
@@ -88,6 +88,7 @@ The proofs stop there. They say that nothing false is recorded, and not that any
 - That an honest server signs each statement only once, and endorses only the first outcome that it hears.
 - That a committee begins a new term only if its members changed.
 - That places, outcomes and the order of joins are random, and that for one seed the joins don't depend on the tactic, the games or the network.
+- That the network loses and delays messages as the options say, and holds only one copy of each at a time.
 - The colluders' tactics, and that the colluder who's chosen is the one who rejoins.
 - The options, and the rest of what's printed: the report's figures, periods and layout, the log and the trace.
 
