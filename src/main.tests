@@ -67,6 +67,16 @@ test "colluders with over two thirds keep the committee, however many newcomers 
   })
 }
 
+test "three usurpers can't decide a game for a committee of thirteen" with scenarios {
+  with_tool(() => {
+    options = "--servers 4 --committees 1 --colluders 3 --rejoins 0 --newcomers 9 --tactic usurp"
+    expect run_command("{options} --trace 10").stdout.starts_with(
+      "period 0: committee 0 is founded by 0 1 2 3\n"
+        + "period 9: game 10 ended 1-0, and committee 0 left it undecided\n\n"
+    )
+  })
+}
+
 // The trace's changes lead from the founders to 0 2 3 5 6 12, which the endorsers are drawn from.
 test "the log, and a result traced to the founders" with scenarios {
   with_tool(() => {

@@ -4,12 +4,12 @@
 // been given.
 import random
 import ./archive { Archive }
-import ./circle { Committee, Period, Rule, ServerId, Term }
+import ./circle { Committee, Layout, Period, Rule, ServerId, Term }
 import ./messages { Letter, ServerMessage, publish_handover }
 import ./model { Story, is_over_two_thirds, small_scenario }
 import ./server { Server }
 import ./signing { Key }
-import ./simulation { Simulation }
+import ./simulation { Scenario, Simulation }
 import ./statements { Handover, Outcome, Played, Verdict }
 
 // The term that really serves in `period`, whether or not it was ever certified.
@@ -135,16 +135,12 @@ fn honest_servers(run: Simulation) -> Map<ServerId, Server> {
   servers
 }
 
-test "servers sign only what's true and certified, and a sound committee decides every game" (
-  seed: u64,
-  rule: Rule,
-) {
-  run = simulation.run(small_scenario(seed, rule, :stall))
-  stories = model.stories(run)
-  var rng = random.stream(seed, 3), servers = honest_servers(run)
+// Delivers the announcements, the colluders' letters and all that they lead to, in a random order.
+fn replay(run: Simulation, stories: [Story], lies: [Letter], edit rng: random.Rng) -> Archive {
+  var servers = honest_servers(run)
   var archive = Archive.new(List.filled_by(stories.size, at => true_term(stories, at, 0)))
   var referee = Referee { stories, played: run.played }
-  var pending = announcements(run) + mischief(run, stories, edit rng)
+  var pending = announcements(run) + lies
   while not pending.is_empty() {
     letter = pending.swap_remove(rng.below(pending.size))
     if rng.below(10) == 0 { pending.push(letter) }
@@ -160,9 +156,46 @@ test "servers sign only what's true and certified, and a sound committee decides
     }
   }
 
+  archive
+}
+
+test "servers sign only what's true and certified, and a sound committee decides every game" (
+  seed: u64,
+  rule: Rule,
+) {
+  run = simulation.run(small_scenario(seed, rule, :stall))
+  stories = model.stories(run)
+  var rng = random.stream(seed, 3)
+  lies = mischief(run, stories, edit rng)
+  archive = replay(run, stories, lies, edit rng)
   for played in run.played {
     compromised_in = stories[played.game.committee].compromised_in
     if compromised_in is some(period) and period <= played.game.period { continue }
     expect archive.outcome_of(played.game) == played.outcome
   }
+}
+
+// Three of four founders collude, and a newcomer joins in each of nine periods.
+test "founders who sign no handover can't go on deciding games after their term" (seed: u64) {
+  run = simulation.run(Scenario {
+    ..small_scenario(1, :cuckoo, :stall),
+    layout: Layout { committees: 1, regions_per_committee: 16, rule: :cuckoo },
+    founders: 4,
+    colluders: 3,
+    rejoins: 0,
+    newcomers: 9,
+    games_per_period: 1,
+  })
+
+  var lies = List<Letter>(), rng = random.new(seed)
+  for played in run.played {
+    verdict = Verdict { game: played.game, outcome: :black_won, term_start: 0 }
+    for id in 0..3 {
+      lies.push(:to_archive(:verdict(Key.issue(id).sign(verdict))))
+    }
+  }
+
+  archive = replay(run, model.stories(run), lies, edit rng)
+  expect archive.outcome_of(run.played[0].game) == :black_won
+  for played in run.played[1..] { expect archive.outcome_of(played.game) is none }
 }
