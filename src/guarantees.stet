@@ -1,10 +1,55 @@
 // What the nodes achieve together, in any run and at any moment of it. None of this runs.
+import ./archive { has_handover_signatures, has_verdict_signatures }
 import ./circle { Committee, Period }
 import ./ledger { colluders_forge_nothing }
 import ./signing { is_endorsed }
 import ./simulation { Simulation }
-import ./statements { Played }
-import ./truth { is_compromised, is_true_term }
+import ./statements { Game, Played }
+import ./truth { is_compromised, is_true_handover, is_true_term }
+
+// Every result has the signatures of more than two thirds of the servers that the joins put in the
+// game's committee in the game's period, and counts nobody else, however many collude.
+pub proof fn results_are_endorsed_by_real_members(run: Simulation, game: Game) {
+  require game.committee < run.scenario.layout.committees
+  claim if run.archive.ledgers[game.committee].results.get(game) is some(certificate) {
+    run.truth.circles.get(game.period) is some(circle)
+      and certificate.statement.game == game
+      and has_verdict_signatures(run.archive.heard, certificate)
+      and is_endorsed(circle.roster(game.committee), certificate.signers)
+      and every signer in certificate.signers { circle.roster(game.committee).has(signer) }
+  }
+}
+
+// Every term in a chain is a real one, and so is every handover. More than two thirds of the
+// committee's real members in the period before it signed it.
+pub proof fn chains_are_real(run: Simulation, committee: Committee) {
+  require committee < run.scenario.layout.committees
+
+  spec ledger = run.archive.ledgers[committee]
+  claim every term in ledger.terms {
+    term.committee == committee and is_true_term(run.truth.circles, term)
+  }
+
+  claim every certificate in ledger.handovers {
+    is_true_handover(run.truth.circles, certificate.statement)
+      and has_handover_signatures(run.archive.heard, certificate)
+      and run.truth.circles.get(certificate.statement.successor.start - 1) is some(before)
+      and is_endorsed(before.roster(committee), certificate.signers)
+  }
+}
+
+// No server's endorsement counts for two committees in one period.
+pub proof fn nobody_endorses_for_two_committees(run: Simulation, a: Game, b: Game) {
+  require a.committee < run.scenario.layout.committees, b.committee < run.scenario.layout.committees
+  require a.period == b.period, a.committee != b.committee
+  claim if run.archive.ledgers[a.committee].results.get(a) is some(first)
+      and run.archive.ledgers[b.committee].results.get(b) is some(second) {
+    every signer in first.signers { not second.signers.has(signer) }
+  }
+
+  results_are_endorsed_by_real_members(run, a)
+  results_are_endorsed_by_real_members(run, b)
+}
 
 // The committee has never been compromised, up to and including `until`.
 pub spec fn is_sound_until(run: Simulation, committee: Committee, until: Period) -> Bool {

@@ -5,7 +5,7 @@
 import random
 import ./archive { Archive }
 import ./circle { Committee, Layout, Period, Rule, ServerId, Term }
-import ./messages { Letter, ServerMessage, publish_handover }
+import ./messages { ArchiveMessage, Letter, ServerMessage, publish_handover }
 import ./model { Story, is_over_two_thirds, small_scenario }
 import ./server { Server }
 import ./signing { Key }
@@ -18,6 +18,13 @@ fn true_term(stories: [Story], committee: Committee, period: Period) -> Term {
   var start = period
   while start > 0 and rosters[start - 1] == rosters[start] { start -= 1 }
   Term { committee, start, members: Frozen.of(rosters[period]) }
+}
+
+fn true_terms(stories: [Story], committee: Committee) -> List<Term> {
+  periods = stories[committee].rosters.size
+  var terms = List.filled_by(periods, period => true_term(stories, committee, period))
+  terms.dedup()
+  terms
 }
 
 fn true_handover(stories: [Story], successor: Term) -> Handover {
@@ -118,6 +125,54 @@ fn mischief(run: Simulation, stories: [Story], edit rng: random.Rng) -> List<Let
   letters
 }
 
+// In each period, they try to take over each committee, in the name of any term that it has had or
+// that they've made up. They may sign the true handover too, or date it wrongly.
+fn takeovers(run: Simulation, stories: [Story], edit rng: random.Rng) -> List<Letter> {
+  keys = List.filled_by(run.scenario.colluders, id => Key.issue(id))
+  var letters = List<Letter>()
+  for committee, story in stories {
+    var starts: List<Period> = [0]
+    for period in 0..=run.joins.size + 1 {
+      members = story.rosters[min(period, run.joins.size)]
+      for chosen in [members, members.filter(id => id < keys.size)] {
+        if rng.below(4) == 0 { continue }
+        outgoing_start = starts[rng.below(starts.size)]
+        successor = Term { committee, start: period, members: Frozen.of(chosen) }
+        for key in keys {
+          letters.push(:to_archive(:handover(key.sign(Handover { outgoing_start, successor }))))
+        }
+      }
+
+      starts.push(period)
+    }
+  }
+
+  // They endorse each game in the name of several terms.
+  for played in run.played {
+    for term_start in [0, rng.between(0, played.game.period), played.game.period + 1] {
+      verdict = Verdict { game: played.game, outcome: Outcome.all[rng.below(3)], term_start }
+      for key in keys { letters.push(:to_archive(:verdict(key.sign(verdict)))) }
+    }
+  }
+
+  letters
+}
+
+// Most true handovers get the colluders' signatures, so that a compromised committee goes on.
+fn cooperation(run: Simulation, stories: [Story], edit rng: random.Rng) -> List<Letter> {
+  var letters = List<Letter>()
+  for committee in 0..stories.size {
+    for successor in true_terms(stories, committee)[1..] {
+      if rng.below(8) == 0 { continue }
+      for id in 0..run.scenario.colluders {
+        publish_handover(Key.issue(id).sign(true_handover(stories, successor)), edit letters)
+      }
+    }
+  }
+
+  letters
+}
+
 fn honest_servers(run: Simulation) -> Map<ServerId, Server> {
   var servers = Map<ServerId, Server>(), circle = run.founding
   for id in run.scenario.colluders..circle.server_count() {
@@ -135,17 +190,40 @@ fn honest_servers(run: Simulation) -> Map<ServerId, Server> {
   servers
 }
 
+// The archive at the end of a replay, and who had sent it a signature on each statement.
+data Ending {
+  archive: Archive,
+  handovers: Map<Handover, Set<ServerId>> = Map(),
+  verdicts: Map<Verdict, Set<ServerId>> = Map(),
+}
+
+fn Ending.deliver(edit self, message: ArchiveMessage) {
+  if message is :handover(signed) {
+    @handovers.get_or_insert(signed.statement, Set()).add(signed.signer)
+  } else if message is :verdict(signed) {
+    @verdicts.get_or_insert(signed.statement, Set()).add(signed.signer)
+  }
+
+  @archive.receive(message)
+}
+
+fn has_quorum(term: Term, signers: read Set<ServerId>?) -> Bool {
+  signers is some(ids)
+    and is_over_two_thirds(term.members.count(member => ids.has(member)), term.members.size)
+}
+
 // Delivers the announcements, the colluders' letters and all that they lead to, in a random order.
-fn replay(run: Simulation, stories: [Story], lies: [Letter], edit rng: random.Rng) -> Archive {
+fn replay(run: Simulation, stories: [Story], lies: [Letter], edit rng: random.Rng) -> Ending {
   var servers = honest_servers(run)
-  var archive = Archive.new(List.filled_by(stories.size, at => true_term(stories, at, 0)))
+  founders = List.filled_by(stories.size, at => true_term(stories, at, 0))
+  var ending = Ending { archive: Archive.new(founders) }
   var referee = Referee { stories, played: run.played }
   var pending = announcements(run) + lies
   while not pending.is_empty() {
     letter = pending.swap_remove(rng.below(pending.size))
     if rng.below(10) == 0 { pending.push(letter) }
     match letter {
-      :to_archive(message) => archive.receive(message)
+      :to_archive(message) => ending.deliver(message)
       :to_server(id, message) => if edit servers.get(id) is some(server) {
         var outbox = List<Letter>()
         referee.note_delivery(id, message)
@@ -156,7 +234,7 @@ fn replay(run: Simulation, stories: [Story], lies: [Letter], edit rng: random.Rn
     }
   }
 
-  archive
+  ending
 }
 
 test "servers sign only what's true and certified, and a sound committee decides every game" (
@@ -167,11 +245,52 @@ test "servers sign only what's true and certified, and a sound committee decides
   stories = model.stories(run)
   var rng = random.stream(seed, 3)
   lies = mischief(run, stories, edit rng)
-  archive = replay(run, stories, lies, edit rng)
+  archive = replay(run, stories, lies, edit rng).archive
   for played in run.played {
     compromised_in = stories[played.game.committee].compromised_in
     if compromised_in is some(period) and period <= played.game.period { continue }
     expect archive.outcome_of(played.game) == played.outcome
+  }
+}
+
+test "however many collude, the archive accepts just what the real members signed" (
+  seed: u64,
+  rule: Rule,
+) {
+  var rng = random.stream(seed, 3), scenario = small_scenario(seed, rule, :stall)
+  scenario.colluders = rng.between(1, scenario.founders)
+  run = simulation.run(scenario)
+  stories = model.stories(run)
+  lies = mischief(run, stories, edit rng)
+    + takeovers(run, stories, edit rng)
+    + cooperation(run, stories, edit rng)
+  ending = replay(run, stories, lies, edit rng)
+
+  // Each chain is the real terms, as far as the first handover that lacks a quorum.
+  for committee, ledger in ending.archive.ledgers {
+    terms = true_terms(stories, committee)
+    var size = 1
+    while size < terms.size
+        and has_quorum(terms[size - 1], ending.handovers.get(true_handover(stories, terms[size]))) {
+      size += 1
+    }
+
+    expect ledger.terms == terms[..size]
+  }
+
+  // A game is decided if the chain has reached its real term, and that term endorsed an outcome.
+  for Played { game, .. } in run.played {
+    term = true_term(stories, game.committee, game.period)
+    endorsed = Outcome.all.filter(outcome => {
+      ending.archive.ledgers[game.committee].terms.has(term)
+        and has_quorum(term, ending.verdicts.get(Verdict { game, outcome, term_start: term.start }))
+    })
+
+    if ending.archive.outcome_of(game) is some(outcome) {
+      expect endorsed.has(outcome)
+    } else {
+      expect endorsed.is_empty()
+    }
   }
 }
 
@@ -195,7 +314,7 @@ test "founders who sign no handover can't go on deciding games after their term"
     }
   }
 
-  archive = replay(run, model.stories(run), lies, edit rng)
+  archive = replay(run, model.stories(run), lies, edit rng).archive
   expect archive.outcome_of(run.played[0].game) == :black_won
   for played in run.played[1..] { expect archive.outcome_of(played.game) is none }
 }
