@@ -31,7 +31,7 @@ A simulator for a chess community whose volunteer servers certify game results i
 
     compromised: 0 of 2 committees
     results: 5 true, 0 forged, 0 undecided
-    network: 543 sent, 31 lost, 28 repeated, in 618 ms
+    network: 546 sent, 33 lost, 25 repeated, in 618 ms
 
 A game's result is *true* or *forged* according to whether it's how the game ended, and *undecided* if none was certified. What colluders can do depends on their share of a committee and on `--tactic`:
 

@@ -1,18 +1,24 @@
 // The node that keeps the community's results. It gathers signatures, in whatever order they come,
 // and offers each complete certificate to the committee's ledger, which decides.
-import ./circle { Committee, Period, Term }
+import ./circle { Circle, Committee, Join, Period }
 import ./ledger { Ledger, serves_in }
 import ./messages { ArchiveMessage }
+import ./register { Register }
 import ./signing { Signature, Tally, is_endorsed }
 import ./statements { Game, Handover, Outcome, Verdict }
 
+// What a message may have to wait for.
+type Milestone =
+  | period(Period)           // The joins up to this period have arrived.
+  | term(Committee, Period)  // The committee's chain has reached the term that begins then.
+
 pub type Archive {
+  pub readonly register: Register,
   pub readonly ledgers: List<Ledger>,  // by committee
   // For each committee, a tally of every successor that someone has proposed for its latest term.
   proposals: List<List<Tally<Handover>>>,
   verdicts: Map<Verdict, Tally<Verdict>>,
-  // Signatures that have overtaken the handover to the term that they're made in.
-  early: Map<(Committee, Period), List<ArchiveMessage>>,
+  early: Map<Milestone, List<ArchiveMessage>>,
   pub readonly heard: ProofOnly<List<ArchiveMessage>>,  // every message that it has been given
 }
   // Nobody is counted as a signer unless their signature on that very statement has arrived.
@@ -53,12 +59,13 @@ pub spec fn has_verdict_signatures(messages: [ArchiveMessage], tally: Tally<Verd
   }
 }
 
-// Takes the first term of each committee, in order.
-pub fn Archive.new(founders: [Term]) -> Archive {
-  claim result.heard.is_empty() and result.ledgers.size == founders.size
-  claim every committee, ledger in result.ledgers { ledger.terms == [founders[committee]] }
+pub fn Archive.new(founding: Circle) -> Archive {
+  claim result.heard.is_empty() and result.ledgers.size == founding.layout.committees
+  claim every committee, ledger in result.ledgers { ledger.terms == [founding.term(committee)] }
 
+  founders = List.filled_by(founding.layout.committees, committee => founding.term(committee))
   Archive {
+    register: Register.new(founding),
     ledgers: founders.map(term => Ledger.new(term)),
     proposals: founders.map(_ => List<Tally<Handover>>()),
     verdicts: Map(),
@@ -106,29 +113,46 @@ pub fn Archive.receive(edit self, take message: ArchiveMessage) {
     invariant every waiting in ready { @heard.has(waiting) }
     invariant extends(@ledgers, old @ledgers)
 
-    (committee, term_start) = signing_term(next)
-    if committee >= @ledgers.size { continue }
-    if term_start > @ledgers[committee].latest_term().start {
-      @early.get_or_insert((committee, term_start), []).push(next)
-      continue
-    }
-
-    match next {
-      :verdict(signature) => @count_verdict(signature)
-      :handover(signature) => if @count_handover(signature) {
-        new_term = (committee, signature.statement.successor.start)
-        if @early.swap_remove(new_term) is some(waiting) { ready.append(waiting) }
-      }
+    if @handle(next) is some(reached) and @early.swap_remove(reached) is some(waiting) {
+      ready.append(waiting)
     }
   }
 }
 
-// The committee and the start of the term that a message claims to speak for.
-fn signing_term(message: ArchiveMessage) -> (Committee, Period) {
-  match message {
-    :handover(signed) => (signed.statement.successor.committee, signed.statement.outgoing_start)
-    :verdict(signed) => (signed.statement.game.committee, signed.statement.term_start)
+// Returns the milestone that the message brought the archive to, if any.
+fn Archive.handle(edit self, take message: ArchiveMessage) -> Milestone? {
+  proved require @heard.has(message)
+  claim @heard == old @heard and extends(@ledgers, old @ledgers)
+
+  needed = match message {
+    :join(join) => join.period - 1
+    :handover(signature) => signature.statement.successor.start
+    :verdict(signature) => signature.statement.game.period
   }
+
+  if needed > @register.circle.period {
+    @put_off(message, until: :period(needed))
+    return none
+  }
+
+  match message {
+    :join(join) => if join.period > @register.circle.period {
+      @register.follow(join)
+      return :period(join.period)
+    }
+    :handover(signature) => if @count_handover(signature) {
+      return :term(signature.statement.successor.committee, signature.statement.successor.start)
+    }
+    :verdict(signature) => @count_verdict(signature)
+  }
+
+  none
+}
+
+fn Archive.put_off(edit self, take message: ArchiveMessage, until: Milestone) {
+  proved require @heard.has(message)
+
+  @early.get_or_insert(until, []).push(message)
 }
 
 // Returns whether this signature extended the chain.
@@ -137,10 +161,17 @@ fn Archive.count_handover(edit self, signature: Signature<Handover>) -> Bool {
   claim @heard == old @heard and extends(@ledgers, old @ledgers)
 
   handover = signature.statement
-  edit ledger = @ledgers[handover.successor.committee]
+  committee = handover.successor.committee
+  if committee >= @ledgers.size { return false }
+  if handover.outgoing_start > @ledgers[committee].latest_term().start {
+    @put_off(:handover(signature), until: :term(committee, handover.outgoing_start))
+    return false
+  }
+
+  edit ledger = @ledgers[committee]
   if handover.outgoing_start != ledger.latest_term().start { return false }
 
-  edit proposals = @proposals[handover.successor.committee]
+  edit proposals = @proposals[committee]
   at = proposals.find_where(tally => tally.statement == handover) else proposals.size
   if at == proposals.size { proposals.push(Tally.new(ledger.latest_term(), handover)) }
   proposals[at].add(signature)
@@ -154,7 +185,14 @@ fn Archive.count_verdict(edit self, signature: Signature<Verdict>) {
   claim @heard == old @heard and extends(@ledgers, old @ledgers)
 
   verdict = signature.statement
-  edit ledger = @ledgers[verdict.game.committee]
+  committee = verdict.game.committee
+  if committee >= @ledgers.size { return }
+  if verdict.term_start > @ledgers[committee].latest_term().start {
+    @put_off(:verdict(signature), until: :term(committee, verdict.term_start))
+    return
+  }
+
+  edit ledger = @ledgers[committee]
   if ledger.results.has(verdict.game) { return }
   term = ledger.terms[ledger.find_term(verdict.game.period)]
   if term.start != verdict.term_start { return }

@@ -1,7 +1,33 @@
 import random
-import ./circle { ServerId }
+import ./circle { Layout, ServerId, Term }
 import ./helpers { first, game_in, handover, second, term, third, verdict }
 import ./signing { Key }
+
+// Committee 0 is founded by servers 0 to 3, each in a region of its own, and committee 1 by 4 to 6.
+fn founding() -> Circle {
+  layout = Layout { committees: 2, regions_per_committee: 4, rule: :cuckoo }
+  Circle.new(layout, List.filled_by(7, server => u32(server << 29)))
+}
+
+// The joins of periods 1 to 9, with seeds that give committee 0 the helpers' three terms.
+fn joins() -> List<ArchiveMessage> {
+  var circle = founding(), messages = List<ArchiveMessage>()
+  for period in 1..=9 {
+    (server, wanted) = match period {
+      1..=4 => (6, first())
+      5 => (4, second())
+      6..=8 => (6, second())
+      else => (5, third())
+    }
+
+    var join = Join { period, server, seed: 0 }
+    while circle.after(join).term(0) != wanted { join.seed += 1 }
+    circle = circle.after(join)
+    messages.push(:join(join))
+  }
+
+  messages
+}
 
 fn handover_votes(signers: [ServerId], statement: Handover) -> List<ArchiveMessage> {
   signers.map(signer => ArchiveMessage.handover(Key.issue(signer).sign(statement)))
@@ -11,14 +37,18 @@ fn verdict_votes(signers: [ServerId], statement: Verdict) -> List<ArchiveMessage
   signers.map(signer => ArchiveMessage.verdict(Key.issue(signer).sign(statement)))
 }
 
-fn archive_after(messages: [ArchiveMessage]) -> Archive {
-  var archive = Archive.new([first()])
+fn archive_given(messages: [ArchiveMessage]) -> Archive {
+  var archive = Archive.new(founding())
   for message in messages { archive.receive(message) }
   archive
 }
 
-test "the order of signatures, their repeats and a liar among them change nothing" (seed: u64) {
-  honest = handover_votes([0, 1, 2], handover(first(), second()))
+// The messages come after all the joins.
+fn archive_after(messages: [ArchiveMessage]) -> Archive { archive_given(joins() + messages) }
+
+test "the order of joins and signatures, their repeats and a liar change nothing" (seed: u64) {
+  honest = joins()
+    + handover_votes([0, 1, 2], handover(first(), second()))
     + handover_votes([1, 2, 4], handover(second(), third()))
     + verdict_votes([0, 1, 2], verdict(first(), 4, :white_won))
     + verdict_votes([2, 4, 5], verdict(third(), 9, :drawn))
@@ -27,7 +57,7 @@ test "the order of signatures, their repeats and a liar among them change nothin
   var messages = honest + honest + lies + lies + lies, rng = random.new(seed)
   rng.shuffle(edit messages)
 
-  archive = archive_after(messages)
+  archive = archive_given(messages)
   expect archive.ledgers[0].terms == [first(), second(), third()]
   expect archive.outcome_of(game_in(4)) == :white_won
   expect archive.outcome_of(game_in(9)) == :drawn
@@ -41,6 +71,22 @@ test "a result waits for the handover, even if its signers are a quorum of the t
   }
 
   expect archive.outcome_of(game_in(5)) == :drawn
+}
+
+test "a signature counts as soon as the joins up to its period have arrived" {
+  var archive = archive_given(
+    handover_votes([0, 1, 2], handover(first(), second()))
+      + verdict_votes([0, 1, 2], verdict(first(), 3, :white_won))
+      + verdict_votes([1, 2, 3], verdict(second(), 7, :drawn))
+  )
+
+  // Each join overtakes the one before it, or is overtaken.
+  for (join, known) in [(2, 0), (1, 2), (4, 2), (3, 4), (6, 4), (5, 6), (8, 6), (7, 8)] {
+    archive.receive(joins()[join - 1])
+    expect (archive.outcome_of(game_in(3)) == :white_won) == (known >= 3)
+    expect archive.ledgers[0].terms.has(second()) == (known >= 5)
+    expect (archive.outcome_of(game_in(7)) == :drawn) == (known >= 7)
+  }
 }
 
 test "an earlier term can't decide a game that was played after its handover" {
@@ -63,6 +109,6 @@ test "a split vote decides nothing" {
 
 test "a signature for a committee that doesn't exist is ignored" {
   archive =
-    archive_after(handover_votes([0, 1, 2], handover(first(), Term { ..second(), committee: 1 })))
+    archive_after(handover_votes([0, 1, 2], handover(first(), Term { ..second(), committee: 2 })))
   expect archive.ledgers[0].terms == [first()]
 }

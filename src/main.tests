@@ -6,7 +6,7 @@ import ./statements { Played }
 
 fn with_tool(scene: fn()) { scenarios.run(main, autostart: false, scene) }
 
-// One committee of 4, then 5. The join takes 5 announcements and 4 signatures to 6 nodes each, and
+// One committee of 4, then 5. The join takes an announcement and 4 signatures to 6 nodes each, and
 // the games take a report and an endorsement for each of 4 + 5 members.
 test "a small run, whose messages can be counted by hand" with scenarios {
   with_tool(() => {
@@ -22,7 +22,7 @@ test "a small run, whose messages can be counted by hand" with scenarios {
 
       compromised: 0 of 1 committee
       results: 2 true, 0 forged, 0 undecided
-      network: 47 sent, 0 lost, 0 repeated, in 103 ms
+      network: 48 sent, 0 lost, 0 repeated, in 103 ms
 
       """
   })
@@ -110,7 +110,7 @@ test "the log, and a result traced to the founders" with scenarios {
 
       compromised: 0 of 2 committees
       results: 5 true, 0 forged, 0 undecided
-      network: 543 sent, 31 lost, 28 repeated, in 618 ms
+      network: 546 sent, 33 lost, 25 repeated, in 618 ms
 
       """
   })

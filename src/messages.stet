@@ -3,13 +3,13 @@ import ./circle { Join, ServerId }
 import ./signing { Signature }
 import ./statements { Game, Handover, Outcome, Verdict }
 
-// Joins and reports aren't signed. Only the simulator sends them, and servers trust it.
+// Joins and reports aren't signed. Only the simulator sends them, and the nodes trust it.
 pub type ServerMessage =
   | join(Join)
   | report(Game, Outcome)  // how a game ended, from its players
   | handover(Signature<Handover>)
 
-pub type ArchiveMessage = handover(Signature<Handover>) | verdict(Signature<Verdict>)
+pub type ArchiveMessage = join(Join) | handover(Signature<Handover>) | verdict(Signature<Verdict>)
 
 pub type Letter = to_server(ServerId, ServerMessage) | to_archive(ArchiveMessage)
 
@@ -18,7 +18,7 @@ pub spec fn Letter.signer(self) -> ServerId? {
   match self {
     :to_server(_, :handover(signed)) | :to_archive(:handover(signed)) => signed.signer
     :to_archive(:verdict(signed)) => signed.signer
-    :to_server(_, :join(_)) | :to_server(_, :report(_, _)) => none
+    :to_server(_, :join(_)) | :to_archive(:join(_)) | :to_server(_, :report(_, _)) => none
   }
 }
 

@@ -71,7 +71,9 @@ fn Referee.check_letter(edit self, server: ServerId, letter: Letter) {
       expect @played.has(Played { game, outcome }) and term_start == term.start
       @check_mandate(server, term)
     }
-    :to_server(_, :join(_)) | :to_server(_, :report(_, _)) => panic("a server posed as the world")
+    :to_server(_, :join(_)) | :to_archive(:join(_)) | :to_server(_, :report(_, _)) => {
+      panic("a server posed as the world")
+    }
   }
 
   // The archive gets a copy of each signature, so this finds one that's made twice.
@@ -83,7 +85,7 @@ fn Referee.check_letter(edit self, server: ServerId, letter: Letter) {
 
 // Every server hears of every game, so it has to know for itself which are its own.
 fn announcements(run: Simulation) -> List<Letter> {
-  var letters = List<Letter>()
+  var letters = run.joins.map(join => Letter.to_archive(:join(join)))
   for id in 0..run.circle.server_count() {
     for join in run.joins { letters.push(:to_server(id, :join(join))) }
     for played in run.played {
@@ -215,8 +217,7 @@ fn has_quorum(term: Term, signers: read Set<ServerId>?) -> Bool {
 // Delivers the announcements, the colluders' letters and all that they lead to, in a random order.
 fn replay(run: Simulation, stories: [Story], lies: [Letter], edit rng: random.Rng) -> Ending {
   var servers = honest_servers(run)
-  founders = List.filled_by(stories.size, at => true_term(stories, at, 0))
-  var ending = Ending { archive: Archive.new(founders) }
+  var ending = Ending { archive: Archive.new(run.founding) }
   var referee = Referee { stories, played: run.played }
   var pending = announcements(run) + lies
   while not pending.is_empty() {

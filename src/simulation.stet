@@ -135,7 +135,6 @@ pub fn Simulation.played_in(self, period: Period) -> [Played] {
 fn Simulation.new(scenario: Scenario) -> Simulation {
   var beacon = random.stream(scenario.seed, 0)
   circle = Circle.found(scenario.layout, scenario.founders, edit beacon)
-  founders = List.filled_by(scenario.layout.committees, committee => circle.term(committee))
   var honest = List<Server>()
   for id in scenario.colluders..scenario.founders {
     honest.push(Server.founder(Key.issue(id), circle))
@@ -145,7 +144,7 @@ fn Simulation.new(scenario: Scenario) -> Simulation {
     scenario,
     founding: circle,
     circle,
-    archive: Archive.new(founders),
+    archive: Archive.new(circle),
     network: Network.new<Letter>(scenario.conditions, random.stream(scenario.seed, 2)),
     watches: shares_of(circle, scenario.colluders).map(share => Watch.new(share)),
     coalition: Coalition.new(
@@ -183,6 +182,7 @@ fn Simulation.begin_period(edit self, joiner: ServerId) {
   join = Join { period: @circle.period + 1, server: joiner, seed: @beacon.next() }
   next = @circle.after(join)
   var outbox = List.filled_by(next.server_count(), id => Letter.to_server(id, :join(join)))
+  outbox.push(:to_archive(:join(join)))
   shares = shares_of(next, @scenario.colluders)
   for committee, share in shares {
     invariant @watches.size == old @watches.size

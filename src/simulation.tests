@@ -65,9 +65,10 @@ fn check_against_model(scenario: Scenario) {
     }
   }
 
-  // Every honest server has worked out the same circle for itself.
+  // Every honest server has worked out the same circle for itself, and so has the archive.
   expect simulation.circle.positions == periods[periods.size - 1]
   expect simulation.honest.all(server => server.circle == simulation.circle)
+  expect simulation.archive.register.circle == simulation.circle
 
   stories = model.stories(simulation)
   check_joiners(simulation, stories)

@@ -89,7 +89,7 @@ pub spec fn Truth.confirms(self, verdict: Verdict) -> Bool {
 // Only a colluder's signature may be on something false.
 pub spec fn Truth.allows(self, letter: Letter) -> Bool {
   match letter {
-    :to_server(_, :join(join)) => @joins.has(join)
+    :to_server(_, :join(join)) | :to_archive(:join(join)) => @joins.has(join)
     :to_server(_, :report(game, outcome)) => @played.has(Played { game, outcome })
     :to_server(_, :handover(signed)) | :to_archive(:handover(signed)) => {
       signed.signer < @colluders or is_true_handover(@circles, signed.statement)
