@@ -1,5 +1,6 @@
-// The node that keeps the community's results. It gathers signatures, in whatever order they come,
-// and offers each complete certificate to the committee's ledger, which decides.
+// The node that keeps the community's results. It follows the joins to learn who really serves, and
+// gathers only their signatures, in whatever order they come. It offers each complete certificate
+// to the committee's ledger, which checks it against the chain.
 import ./circle { Circle, Committee, Join, Period }
 import ./ledger { Ledger, serves_in }
 import ./messages { ArchiveMessage }
@@ -14,9 +15,8 @@ type Milestone =
 
 pub type Archive {
   pub readonly register: Register,
-  pub readonly ledgers: List<Ledger>,  // by committee
-  // For each committee, a tally of every successor that someone has proposed for its latest term.
-  proposals: List<List<Tally<Handover>>>,
+  pub readonly ledgers: List<Ledger>,          // by committee
+  handovers: Map<Committee, Tally<Handover>>,  // from the latest term in each chain
   verdicts: Map<Verdict, Tally<Verdict>>,
   early: Map<Milestone, List<ArchiveMessage>>,
   pub readonly heard: ProofOnly<List<ArchiveMessage>>,  // every message that it has been given
@@ -30,10 +30,7 @@ pub type Archive {
     every _, certificate in ledger.results { has_verdict_signatures(@heard, certificate) }
   }
 
-  claim every tallies in @proposals {
-    every tally in tallies { has_handover_signatures(@heard, tally) }
-  }
-
+  claim every _, tally in @handovers { has_handover_signatures(@heard, tally) }
   claim every _, tally in @verdicts { has_verdict_signatures(@heard, tally) }
   claim every _, waiting in @early {
     every message in waiting { @heard.has(message) }
@@ -67,7 +64,7 @@ pub fn Archive.new(founding: Circle) -> Archive {
   Archive {
     register: Register.new(founding),
     ledgers: founders.map(term => Ledger.new(term)),
-    proposals: founders.map(_ => List<Tally<Handover>>()),
+    handovers: Map(),
     verdicts: Map(),
     early: Map(),
     heard: proof_only([]),
@@ -162,7 +159,7 @@ fn Archive.count_handover(edit self, signature: Signature<Handover>) -> Bool {
 
   handover = signature.statement
   committee = handover.successor.committee
-  if committee >= @ledgers.size { return false }
+  if committee >= @ledgers.size or not @register.confirms(handover) { return false }
   if handover.outgoing_start > @ledgers[committee].latest_term().start {
     @put_off(:handover(signature), until: :term(committee, handover.outgoing_start))
     return false
@@ -171,12 +168,11 @@ fn Archive.count_handover(edit self, signature: Signature<Handover>) -> Bool {
   edit ledger = @ledgers[committee]
   if handover.outgoing_start != ledger.latest_term().start { return false }
 
-  edit proposals = @proposals[committee]
-  at = proposals.find_where(tally => tally.statement == handover) else proposals.size
-  if at == proposals.size { proposals.push(Tally.new(ledger.latest_term(), handover)) }
-  proposals[at].add(signature)
-  if not ledger.add_handover(proposals[at]) { return false }
-  proposals.clear()
+  edit tally =
+    @handovers.get_or_insert_by(committee, () => Tally.new(ledger.latest_term(), handover))
+  tally.add(signature)
+  if not ledger.add_handover(tally) { return false }
+  @handovers.swap_remove(committee)
   true
 }
 
@@ -187,6 +183,8 @@ fn Archive.count_verdict(edit self, signature: Signature<Verdict>) {
   verdict = signature.statement
   committee = verdict.game.committee
   if committee >= @ledgers.size { return }
+  term = @register.term_in(committee, verdict.game.period)
+  if verdict.term_start != term.start { return }
   if verdict.term_start > @ledgers[committee].latest_term().start {
     @put_off(:verdict(signature), until: :term(committee, verdict.term_start))
     return
@@ -194,8 +192,6 @@ fn Archive.count_verdict(edit self, signature: Signature<Verdict>) {
 
   edit ledger = @ledgers[committee]
   if ledger.results.has(verdict.game) { return }
-  term = ledger.terms[ledger.find_term(verdict.game.period)]
-  if term.start != verdict.term_start { return }
 
   edit tally = @verdicts.get_or_insert_by(verdict, () => Tally.new(term, verdict))
   tally.add(signature)

@@ -97,6 +97,38 @@ test "an earlier term can't decide a game that was played after its handover" {
   expect archive.outcome_of(game_in(5)) is none
 }
 
+test "a handover is refused unless it's to the real next members, in the period when they changed" {
+  successor = each(
+    term(5, [0, 1, 2]),
+    term(5, [1, 2, 3, 4, 5]),
+    term(5, [1, 2, 3, 4, 4]),
+    Term { ..second(), start: each(0, 4, 6, 10) },
+    Term { ..first(), start: 3 },
+    third(),
+  )
+  votes = handover_votes([0, 1, 2, 3], handover(first(), successor))
+  expect archive_after(votes).ledgers[0].terms == [first()]
+
+  // It doesn't stand in the way of the real one.
+  archive = archive_after(votes + handover_votes([0, 1, 2], handover(first(), second())))
+  expect archive.ledgers[0].terms == [first(), second()]
+}
+
+test "knowing the joins doesn't replace a handover" {
+  archive = archive_after(
+    handover_votes([0, 1, 4], handover(first(), second()))
+      + handover_votes([1, 2, 3, 4], handover(second(), third()))
+      + verdict_votes([1, 2, 3, 4], verdict(second(), 5, :drawn))
+  )
+  expect archive.ledgers[0].terms == [first()] and archive.outcome_of(game_in(5)) is none
+}
+
+test "a term that has ended can't decide a game, whether or not that join has arrived" {
+  votes = verdict_votes([0, 1, 2, 3], verdict(first(), 5, :drawn))
+  archive = archive_given(each(joins() + votes, votes + joins(), votes + joins()[..4]))
+  expect archive.outcome_of(game_in(5)) is none
+}
+
 test "a split vote decides nothing" {
   archive = archive_after(
     verdict_votes([0, 1], verdict(first(), 0, :drawn))

@@ -14,7 +14,8 @@ pub type Tactic =
 pub type Coalition {
   tactic: Tactic,
   keys: List<Key>,
-  // When each committee that they've usurped began its false term, which they never hand over.
+  // The period in which they handed each committee to themselves, as a quorum of it. They sign in
+  // that term's name from then on, though the archive refuses it unless their list is the true one.
   pub readonly usurped: Map<Committee, Period> = Map(),
 }
   claim every server, key in @keys { key.server == server }

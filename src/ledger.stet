@@ -1,5 +1,6 @@
 // One committee's certified history: its chain of handovers, and the results that it endorsed. A
-// ledger trusts only its founders. It never sees the circle, and takes all else from certificates.
+// ledger checks that each certificate follows from its founders. It never sees the circle, so it's
+// for the archive to offer it only those of real terms.
 import ./circle { Period, ServerId, Term }
 import ./signing { Tally, is_endorsed }
 import ./statements { Game, Handover, Verdict }

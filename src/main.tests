@@ -54,13 +54,13 @@ test "a committee whose handover is withheld never votes again, though it recove
   })
 }
 
-test "colluders with over two thirds keep the committee, however many newcomers come"
+test "usurpers with over two thirds forge only their own term's games, and then stall"
     with scenarios {
   with_tool(() => {
     options = "--servers 4 --committees 1 --rejoins 0 --newcomers 9 --tactic usurp"
     output = run_command("{options} --colluders 3").stdout
-    expect output.contains("COMPROMISED in period 0, usurped in period 1\n")
-    expect output.contains("results: 0 true, 10 forged, 0 undecided\n")
+    expect output.contains("COMPROMISED in period 0, stalled after the term of period 0\n")
+    expect output.contains("results: 0 true, 1 forged, 9 undecided\n")
 
     // With only half, they hold up results until the third newcomer thins them out.
     expect run_command("{options} --colluders 2").stdout.contains("7 true, 0 forged, 3 undecided\n")
@@ -119,9 +119,9 @@ test "the log, and a result traced to the founders" with scenarios {
 test "a trace says when a result is forged or missing" with scenarios {
   with_tool(() => {
     options = "--servers 4 --committees 1 --rejoins 0 --newcomers 1 --trace 2"
-    usurped = run_command("{options} --colluders 3 --tactic usurp").stdout
-    expect usurped.contains("period 1: handed over by 3 of 4; in: none; out: 3\n")
-    expect usurped.contains("committee 0 FORGED 1-0, by 3 of 3\nendorsers: 0 1 2\n")
+    forged = run_command("{options} --colluders 4").stdout
+    expect forged.contains("period 1: handed over by 3 of 4; in: 4; out: none\n")
+    expect forged.contains("committee 0 FORGED 1-0, by 4 of 5\nendorsers: 0 1 2 3\n")
 
     stalled = run_command("{options} --colluders 2 --tactic stall").stdout
     expect stalled.starts_with(
@@ -179,9 +179,7 @@ fn expected_row(committee: Size, story: Story) -> Text {
     row.add("sound")
   }
 
-  if story.usurped_in is some(period) {
-    row.add(", usurped in period {period}")
-  } else if story.is_stalled {
+  if story.is_stalled {
     row.add(", stalled after the term of period {story.chain[story.chain.size - 1].0}")
   }
 

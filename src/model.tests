@@ -19,7 +19,7 @@ pub data Story {
   fates: Map<Game, Fate> = Map(),
   worst_in: Size = 0,
   compromised_in: Size? = none,
-  usurped_in: Size? = none,
+  usurped_in: Size? = none,  // after which the colluders sign no more handovers
   is_stalled: Bool = false,
 }
 
@@ -88,16 +88,19 @@ fn story_of(run: Simulation, committee: Size, rosters: [Roster]) -> Story {
   liars = rosters.map(roster => roster.count(server => server < run.scenario.colluders))
   var story = Story { rosters, liars, chain: [(0, rosters[0])] }
   for period, roster in rosters {
-    if period > 0 and roster != rosters[period - 1] and story.usurped_in is none {
+    if period > 0 and roster != rosters[period - 1] {
       outgoing = rosters[period - 1]
-      signers = if tactic == :stall { outgoing.size - liars[period - 1] } else { outgoing.size }
-      if not is_over_two_thirds(signers, outgoing.size) { story.is_stalled = true }
-      if tactic == :usurp and is_over_two_thirds(liars[period - 1], outgoing.size) {
+      var do_liars_sign = tactic != :stall and story.usurped_in is none
+      if do_liars_sign
+          and tactic == :usurp
+          and is_over_two_thirds(liars[period - 1], outgoing.size) {
         story.usurped_in = period
-        story.chain.push((period, outgoing.filter(server => server < run.scenario.colluders)))
-      } else if not story.is_stalled {
-        story.chain.push((period, roster))
+        do_liars_sign = roster == outgoing.filter(server => server < run.scenario.colluders)
       }
+
+      signers = if do_liars_sign { outgoing.size } else { outgoing.size - liars[period - 1] }
+      if not is_over_two_thirds(signers, outgoing.size) { story.is_stalled = true }
+      if not story.is_stalled { story.chain.push((period, roster)) }
     }
 
     honest = roster.size - liars[period]
@@ -107,7 +110,7 @@ fn story_of(run: Simulation, committee: Size, rosters: [Roster]) -> Story {
     }
 
     is_captured = tactic != :stall and is_over_two_thirds(liars[period], roster.size)
-    fate: Fate = if story.usurped_in is not none or (is_captured and not story.is_stalled) {
+    fate: Fate = if is_captured and not story.is_stalled {
       :forged
     } else if is_over_two_thirds(honest, roster.size) and not story.is_stalled {
       :genuine

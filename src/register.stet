@@ -1,6 +1,7 @@
 // Who really sat in each committee in each period. It follows from the founding and the public list
 // of joins alone, so nothing that anyone signs can change it.
 import ./circle { Circle, Committee, Join, Period, Term }
+import ./statements { Handover }
 
 pub type Register {
   pub readonly circle: Circle,  // what the joins so far have made of the founding
@@ -28,4 +29,15 @@ pub fn Register.term_in(self, committee: Committee, period: Period) -> read Term
   require committee < @circle.layout.committees, period <= @circle.period
 
   @terms[committee][@terms[committee].partition_point(term => term.start <= period) - 1]
+}
+
+// Whether the handover is from a real term to the very next, and is dated when that began.
+pub fn Register.confirms(self, handover: Handover) -> Bool {
+  require handover.successor.committee < @circle.layout.committees
+  require handover.successor.start <= @circle.period
+
+  successor = handover.successor
+  successor.start > 0
+    and @term_in(successor.committee, successor.start) == successor
+    and @term_in(successor.committee, successor.start - 1).start == handover.outgoing_start
 }

@@ -89,10 +89,6 @@ fn status(run: Simulation, committee: Committee) -> Text {
     "sound"
   }
 
-  if run.coalition.usurped.get(committee) is some(period) {
-    return "{health}, usurped in period {period}"
-  }
-
   // Every message has arrived by now, so a chain that's behind will never catch up.
   certified = run.archive.ledgers[committee].latest_term()
   if certified == run.circle.term(committee) {
