@@ -7,6 +7,7 @@ import ./messages { ArchiveMessage }
 import ./register { Register }
 import ./signing { Signature, Tally, is_endorsed }
 import ./statements { Game, Handover, Outcome, Verdict }
+import ./truth { is_part_of, is_true_handover, serves }
 
 // What a message may have to wait for.
 type Milestone =
@@ -36,6 +37,25 @@ pub type Archive {
     every message in waiting { @heard.has(message) }
   }
 
+  // It follows only joins that have arrived, and counts only for the terms that they give.
+  claim every join in @register.joins { @heard.has(:join(join)) }
+  claim every ledger in @ledgers {
+    every certificate in ledger.handovers {
+      is_true_handover(@register.circles, certificate.statement)
+    }
+  }
+
+  claim every ledger in @ledgers {
+    every game, certificate in ledger.results {
+      serves(@register.circles, certificate.term, game.period)
+    }
+  }
+
+  claim every _, tally in @handovers { is_true_handover(@register.circles, tally.statement) }
+  claim every _, tally in @verdicts {
+    serves(@register.circles, tally.term, tally.statement.game.period)
+  }
+
 pub spec fn has_handover_signatures(messages: [ArchiveMessage], tally: Tally<Handover>) -> Bool {
   every signer in tally.signers {
     any message in messages {
@@ -59,6 +79,7 @@ pub spec fn has_verdict_signatures(messages: [ArchiveMessage], tally: Tally<Verd
 pub fn Archive.new(founding: Circle) -> Archive {
   claim result.heard.is_empty() and result.ledgers.size == founding.layout.committees
   claim every committee, ledger in result.ledgers { ledger.terms == [founding.term(committee)] }
+  claim result.register.circles.get(0) == founding
 
   founders = List.filled_by(founding.layout.committees, committee => founding.term(committee))
   Archive {
@@ -102,13 +123,14 @@ pub spec fn extends(now: [Ledger], before: [Ledger]) -> Bool {
 
 pub fn Archive.receive(edit self, take message: ArchiveMessage) {
   claim @heard == old @heard + [message]
-  claim extends(@ledgers, old @ledgers)
+  claim extends(@ledgers, old @ledgers) and is_part_of(old @register.circles, @register.circles)
 
   @heard = proof_only(@heard + [message])
   var ready: List<ArchiveMessage> = [message]
   while ready.pop() is some(next) {
     invariant every waiting in ready { @heard.has(waiting) }
     invariant extends(@ledgers, old @ledgers)
+    invariant is_part_of(old @register.circles, @register.circles)
 
     if @handle(next) is some(reached) and @early.swap_remove(reached) is some(waiting) {
       ready.append(waiting)
@@ -120,6 +142,7 @@ pub fn Archive.receive(edit self, take message: ArchiveMessage) {
 fn Archive.handle(edit self, take message: ArchiveMessage) -> Milestone? {
   proved require @heard.has(message)
   claim @heard == old @heard and extends(@ledgers, old @ledgers)
+  claim is_part_of(old @register.circles, @register.circles)
 
   needed = match message {
     :join(join) => join.period - 1

@@ -2,10 +2,11 @@
 import ./archive { has_handover_signatures, has_verdict_signatures }
 import ./circle { Committee, Period }
 import ./ledger { colluders_forge_nothing }
+import ./register { register_is_true }
 import ./signing { is_endorsed }
 import ./simulation { Simulation }
 import ./statements { Game, Played }
-import ./truth { is_compromised, is_true_handover, is_true_term }
+import ./truth { is_compromised, is_part_of, is_true_handover, is_true_term }
 
 // Every result has the signatures of more than two thirds of the servers that the joins put in the
 // game's committee in the game's period, and counts nobody else, however many collude.
@@ -18,6 +19,8 @@ pub proof fn results_are_endorsed_by_real_members(run: Simulation, game: Game) {
       and is_endorsed(circle.roster(game.committee), certificate.signers)
       and every signer in certificate.signers { circle.roster(game.committee).has(signer) }
   }
+
+  archive_has_only_true_circles(run)
 }
 
 // Every term in a chain is a real one, and so is every handover. More than two thirds of the
@@ -35,6 +38,16 @@ pub proof fn chains_are_real(run: Simulation, committee: Committee) {
       and has_handover_signatures(run.archive.heard, certificate)
       and run.truth.circles.get(certificate.statement.successor.start - 1) is some(before)
       and is_endorsed(before.roster(committee), certificate.signers)
+  }
+
+  archive_has_only_true_circles(run)
+  prove every i in 0..ledger.terms.size { ledger.terms[i].committee == committee }
+  prove every i in 0..ledger.terms.size { is_true_term(run.truth.circles, ledger.terms[i]) }
+  prove every i, certificate in ledger.handovers {
+    run.truth.circles.get(certificate.statement.successor.start - 1) is some(before)
+      and before.roster(committee) == ledger.terms[i].members.value
+  } by {
+    members_last_through_a_term(run, committee, certificate.statement.successor.start - 1)
   }
 }
 
@@ -104,6 +117,12 @@ pub proof fn sound_committee_records_only_true_results(run: Simulation, played: 
 
   sound_committee_has_a_true_ledger(run, game.committee, game.period)
   members_last_through_a_term(run, game.committee, game.period)
+}
+
+proof fn archive_has_only_true_circles(run: Simulation) {
+  claim is_part_of(run.archive.register.circles, run.truth.circles)
+
+  register_is_true(run.archive.register, run.truth)
 }
 
 proof fn members_last_through_a_term(run: Simulation, committee: Committee, period: Period) {

@@ -79,6 +79,7 @@ pub type Simulation {
   claim every letter in @network.carried { @truth.allows(letter) }
   claim every server in @honest { server.memory.is_informed_by(@truth) }
   claim every message in @archive.heard { @truth.allows(:to_archive(message)) }
+  claim @archive.register.circles.get(0) == @founding
   claim @archive.ledgers.size == @scenario.layout.committees
   claim every committee, ledger in @archive.ledgers {
     ledger.terms[0].committee == committee and @founding.has_term(ledger.terms[0])

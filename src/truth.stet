@@ -54,6 +54,21 @@ pub spec fn is_true_term(timeline: Timeline, term: Term) -> Bool {
   timeline.get(term.start) is some(circle) and circle.has_term(term)
 }
 
+// `term` is its committee's term in `period`.
+pub spec fn serves(timeline: Timeline, term: Term, period: Period) -> Bool {
+  timeline.get(period) is some(circle) and circle.has_term(term)
+}
+
+// Each join made the next period's circle of the one before.
+pub spec fn follows(timeline: Timeline, joins: [Join]) -> Bool {
+  every period, join in joins {
+    timeline.get(period) is some(before)
+      and before.period == period
+      and timeline.get(period + 1) is some(next)
+      and before.leads_to(join, next)
+  }
+}
+
 // What has really happened in a run so far.
 pub spec data Truth { colluders: Size, circles: Timeline, joins: List<Join>, played: List<Played> }
 
@@ -62,15 +77,7 @@ pub spec fn Truth.new(colluders: Size, founding: Circle) -> Truth {
   Truth { colluders, circles, joins: [], played: [] }
 }
 
-// Each join made the next period's circle of the one before.
-pub spec fn Truth.follows_joins(self) -> Bool {
-  every period, join in @joins {
-    @circles.get(period) is some(before)
-      and before.period == period
-      and @circles.get(period + 1) is some(next)
-      and before.leads_to(join, next)
-  }
-}
+pub spec fn Truth.follows_joins(self) -> Bool { follows(@circles, @joins) }
 
 pub spec fn Truth.extends(self, earlier: Truth) -> Bool {
   @colluders == earlier.colluders
