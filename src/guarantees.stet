@@ -1,7 +1,7 @@
 // What the nodes achieve together, in any run and at any moment of it. None of this runs.
 import ./archive { has_handover_signatures, has_verdict_signatures }
 import ./circle { Committee, Period }
-import ./ledger { colluders_forge_nothing }
+import ./ledger { colluders_forge_nothing, quorum_has_an_honest_signer }
 import ./register { register_is_true }
 import ./signing { is_endorsed }
 import ./simulation { Simulation }
@@ -62,6 +62,29 @@ pub proof fn nobody_endorses_for_two_committees(run: Simulation, a: Game, b: Gam
 
   results_are_endorsed_by_real_members(run, a)
   results_are_endorsed_by_real_members(run, b)
+}
+
+// A result is false only if colluders really were more than two thirds of the game's committee in
+// the game's period. What they held before or afterwards doesn't help them.
+pub proof fn forging_takes_two_thirds_of_that_period(run: Simulation, played: Played) {
+  require run.played.has(played)
+
+  spec game = played.game
+  claim if run.archive.outcome_of(game) is some(outcome) and outcome != played.outcome {
+    run.truth.circles.get(game.period) is some(circle)
+      and 3 * circle.roster(game.committee).count(member => member < run.scenario.colluders)
+        > 2 * circle.roster(game.committee).size
+  }
+
+  results_are_endorsed_by_real_members(run, game)
+  if run.archive.ledgers[game.committee].results.get(game) is some(certificate)
+      and run.truth.circles.get(game.period) is some(circle) {
+    quorum_has_an_honest_signer(
+      circle.roster(game.committee),
+      certificate.signers,
+      server => server < run.scenario.colluders,
+    )
+  }
 }
 
 // The committee has never been compromised, up to and including `until`.

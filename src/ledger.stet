@@ -169,7 +169,7 @@ pub proof fn colluders_forge_nothing(
   }
 }
 
-proof fn quorum_has_an_honest_signer(
+pub proof fn quorum_has_an_honest_signer(
   members: [ServerId],
   signers: [ServerId],
   is_colluder: fn(ServerId) -> Bool,
