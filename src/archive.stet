@@ -1,7 +1,7 @@
 // The node that keeps the community's results. It follows the joins to learn who really serves, and
 // gathers only their signatures, in whatever order they come. It offers each complete certificate
 // to the committee's ledger, which checks it against the chain.
-import ./circle { Circle, Committee, Join, Period }
+import ./circle { Circle, Committee, Period }
 import ./ledger { Ledger, serves_in }
 import ./messages { ArchiveMessage }
 import ./register { Register }

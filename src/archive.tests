@@ -1,5 +1,5 @@
 import random
-import ./circle { Layout, ServerId, Term }
+import ./circle { Join, Layout, ServerId, Term }
 import ./helpers { first, game_in, handover, second, term, third, verdict }
 import ./signing { Key }
 
