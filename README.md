@@ -39,7 +39,7 @@ A game's result is *true* or *forged* according to whether it's how the game end
 |-|-|-|-|
 | `lie` | true handovers and false results | games are undecided | results are forged |
 | `stall` | nothing | games are undecided, and the next handover *stalls* the committee for good | the same |
-| `usurp` | as for `lie`, and handovers to themselves | games are undecided | results are forged, and the committee is *usurped* for good |
+| `usurp` | as for `lie`, and handovers to themselves | games are undecided | results are forged, and the next handover stalls the committee, unless the colluders alone really are its next members |
 
 The default run takes about 4 s and 30 MB. Nothing refuses a run that's too large for the machine, and these cost the most:
 
@@ -48,23 +48,25 @@ The default run takes about 4 s and 30 MB. Nothing refuses a run that's too larg
 | Each server has its own copy of the circle, so memory grows with the square of their number. | `--servers 8192 --committees 128` takes 700 MB, and a tenth of a second for each join. |
 | In a handover, each outgoing member writes to each incoming one, so large committees are slow. | `--servers 8192`, in the default 16 committees, takes 1 GB, and 5 s for each join. |
 | Every copy of a message is delivered, and at the worst loss there are a hundred of each. | `--loss 99` takes 14 minutes and 800 MB. |
-| Every result is kept, and so is every handover that a stalled committee waits for. | `--games 1000` takes 3 GB, and `--tactic stall --rejoins 20000` takes 1.3 GB. |
+| Every result is kept, and so is every handover that a stalled committee waits for. | `--games 1000` takes 3 GB, and `--tactic stall --rejoins 20000` takes 1.4 GB. |
 
 ## How it works
 
-1. The simulator announces a join with fresh shared randomness, and each server applies the cuckoo rule itself (src/circle.stet).
+1. The simulator announces a join with fresh shared randomness, and each server applies the cuckoo rule itself (src/circle.stet). So does the archive, which keeps a register of every committee's real terms (src/register.stet).
 2. If a committee's members changed, each outgoing member signs the new list, and sends that to the incoming members and to the archive.
 3. An incoming member signs nothing for the committee until more than two thirds of the outgoing ones have signed the list that it worked out (src/server.stet).
 4. Players report a game to its committee, whose members send their endorsements to the archive.
-5. The archive is given only the founders. It follows the certified handovers, and accepts a result from more than two thirds of the committee of the game's period (src/archive.stet, src/ledger.stet).
+5. The archive accepts a handover only from one real term to the next, signed by more than two thirds of the outgoing members. It accepts a result from more than two thirds of the term that really serves in the game's period, once the chain of handovers has reached that term (src/archive.stet, src/ledger.stet). A signature that overtakes a join or a handover waits for it.
 
 The network delays, loses, repeats and reorders messages, and joins don't wait for it. Signatures are ideal and not cryptographic: only a server's key can make one.
 
 ## What's proved
 
-Of whole runs, whatever the network delays, repeats or reorders, and whatever the colluders sign with their own keys:
+Of whole runs, whatever the network delays, repeats or reorders, however many servers collude, and whatever they sign with their own keys:
 
-- Until a committee is compromised, the archive holds only its true memberships, and any result that it holds for one of its games is how that game ended. More than two thirds of the committee's true members in that period endorsed it (src/guarantees.stet).
+- Every result in the archive was endorsed by more than two thirds of the servers that the joins put in the game's committee in the game's period, even if it's compromised. Nobody else is counted, so no server's endorsement counts for two committees in one period (src/guarantees.stet).
+- Every membership in a certified chain is the real one. Each handover leads from a real term to the very next, is dated when that began, and was signed by more than two thirds of the real outgoing members.
+- A game's result is how it ended, unless colluders really were more than two thirds of its committee in its period. So a committee that has never been compromised has no false result.
 - Honest servers work out only true circles, and send only true handovers and verdicts.
 - Every committee's share is measured in every period, on the true circle. The one kept as its worst is the largest, and it's marked as compromised from the first that reaches one third.
 - A committee's status begins with "COMPROMISED" if it was ever at least one third dishonest, and otherwise with "sound". The count of compromised committees follows the same rule.
@@ -75,7 +77,7 @@ Of the parts:
 - A join moves the newcomer and, under the cuckoo rule, just the servers in the region where it lands, to the places that the shared randomness gives. Any committee that gains or loses a member begins a new term.
 - An honest server sends no signature for a term unless it's a member of it. Except in the founders' term, it must first have been given signatures on that term's true handover from more than two thirds of the outgoing members (src/memory.stet).
 - A signature counts only once, only from a member, and only for the statement that was signed. More than two thirds of the members are needed, and are enough unless a made-up term lists someone twice.
-- Even in a compromised committee, each outcome that the archive gives was signed by more than two thirds of the members that its chain gives for the game's period. Each link of that chain was signed by more than two thirds of the members before it. All those signatures really arrived, and no later message changes a link or a result. But once a committee is usurped, the members that its chain gives aren't its true ones.
+- Each outcome that the archive gives was signed by more than two thirds of the members that its chain gives for the game's period. Each link of that chain was signed by more than two thirds of the members before it. All those signatures really arrived, and no later message changes a link or a result.
 - A ledger accepts every valid certificate that it's offered, and no other.
 - Any two quorums of a committee that's under one third dishonest share an honest member.
 - Given each committee's share, no colluder sits where it's smaller than for the one who's chosen to rejoin.
@@ -85,6 +87,7 @@ The proofs stop there. They say that nothing false is recorded, and not that any
 ## What's only tested
 
 - That a committee decides every game until it's compromised. That takes the network to deliver each letter, the servers to sign once they may, and the archive to offer each complete certificate to its ledger.
+- That the archive follows every join that arrives, and loses no good signature that comes ahead of one.
 - That an honest server signs each statement only once, and endorses only the first outcome that it hears.
 - That a committee begins a new term only if its members changed.
 - That places, outcomes and the order of joins are random, and that for one seed the joins don't depend on the tactic, the games or the network.
@@ -92,4 +95,4 @@ The proofs stop there. They say that nothing false is recorded, and not that any
 - The colluders' tactics, and that the colluder who's chosen is the one who rejoins.
 - The options, and the rest of what's printed: the report's figures, periods and layout, the log and the trace.
 
-Whole runs on random small communities and bad networks are compared with a plain model (src/model.tests), and so are the report, the log and the trace that the command prints for them. src/protocol.tests replays such runs with letters in any order and colluders who sign false handovers and verdicts, and checks each honest signature as it's sent. Whether the cuckoo rule keeps a committee under one third is a matter of chance, which the simulator measures and nothing guarantees.
+Whole runs on random small communities and bad networks are compared with a plain model (src/model.tests), and so are the report, the log and the trace that the command prints for them. src/protocol.tests replays such runs with letters in any order and colluders who sign false handovers and verdicts, and checks each honest signature as it's sent. With any number of colluders, who may sign for terms that have ended or never were, it checks that the archive accepts exactly what the real members certified. Whether the cuckoo rule keeps a committee under one third is a matter of chance, which the simulator measures and nothing guarantees.
