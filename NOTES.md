@@ -7,11 +7,13 @@ None.
 1. Every server belongs to exactly one committee in each period.
 2. A newcomer lands at a random place, and displaces its neighbors to random places. Nobody else moves.
 3. No result is accepted unless more than two thirds of that period's committee endorsed it. That's the servers that the joins put there, even once it's compromised, whatever colluders sign, however many they are, and in whatever order messages arrive. Nobody counts twice, and outsiders don't count.
-4. Every committee that endorses a result can be traced back to the founders, through handovers that more than two thirds of each outgoing committee signed.
+4. Every committee that endorses a result can be traced back to the founders, through handovers that were each signed by more than two thirds of the outgoing committee, or of a stand-in that was called.
 5. An honest server signs nothing for a committee until it has seen that committee's handover certified.
 6. A committee is reported as compromised if, and only if, it was at least one third dishonest in some period.
 7. While a committee has never been compromised, each of its games gets its true result, however slow or lossy the network is.
 8. Every membership in a certified chain is the real one, so no server's endorsement counts for two committees in one period.
+9. No rescue rests on itself. The archive accepts one only for a real handover that was called, signed by more than two thirds of the stand-in's real members in the call's period, once the stand-in's own chain has reached that term. That holds whatever any number of colluders sign, in any order of arrival.
+10. A false alarm is harmless. However slow or lossy the network is, a game that gets its true result without `--rescue` gets it with it.
 
 ## Other rules
 - The founders are spaced evenly around the circle in a random order, so the committees begin equal in size, give or take one. There can't be more committees than founders.
@@ -30,10 +32,24 @@ None.
 - The archive accepts a result only from the term that really serves in the game's period, and only once the chain has reached that term. So colluders who really are more than two thirds of a period's committee can forge that period's games, and no others.
 - A signature that reaches the archive ahead of a join counts once the joins up to its period have arrived.
 - `usurp` colluders who are more than two thirds of a committee sign only the handover to themselves, and none for that committee afterwards. It's accepted if their list happens to be the true one. Otherwise the committee stalls, and is reported as any stalled one is.
-- A committee that can't certify a handover is stalled. It never recovers, and keeps its turn of the games, which all go undecided.
+- A committee that can't certify a handover is stalled. It keeps its turn of the games, which all go undecided unless it's rescued. Its status says "stalled" only if a handover is still missing at the end.
 - The run goes on after a compromise, and the committee stays reported even if later joins thin the colluders out.
-- A committee that a rejoin leaves empty has a share of zero, and stalls at its next handover.
+- A committee that a rejoin leaves empty has a share of zero, and can't certify its next handover itself.
 - The report's sizes and shares are those of the true circle, even for a committee that's stalled. Percentages are rounded down, and of equal worst shares the earliest is shown.
 - A lost message is sent again until it's acknowledged, and a run ends when all have arrived. So `--loss` has to be below 100.
 - No run is refused for its size.
 - The exit code is 0 for a finished run, whatever became of the committees, 1 if the report couldn't be written in full, and 2 for bad options.
+
+With `--rescue N`, where N is at least 1:
+- Just before the join of period P, a committee is *behind* if the oldest handover missing from its chain in the archive was due in period P − N or earlier. That's so even if the archive hasn't yet heard of the join that made it due.
+- With that join, each committee that's behind gets one *call*, for that handover alone. Nothing is called after the last join.
+- The call's *stand-in* is the next committee by number, wrapping round, that isn't behind, even if it's compromised or empty. A further call for the same handover searches on from the last stand-in, and may come round to it again. If every committee is behind, there's no call.
+- A call is one message to the archive, and one to each server that's in the stand-in in period P, or among the handover's incoming members, or both. It's trusted as a join is.
+- Each honest member of the stand-in's period P term signs each call once, even if it has moved on or the rescue is no longer needed. It first waits for the handover to that term. The signature goes to each incoming member and to the archive.
+- More than two thirds of that term certify the handover, and the incoming members then do all that they had put off. Signatures on different calls never add up, with each other or with the outgoing members'.
+- The archive keeps the first certificate that it can accept for a handover, of either kind. A signature waits if it's ahead of its call, or of either committee's chain. If one message makes two certificates acceptable, either may be kept.
+- A stand-in never decides another committee's game, and a rescue never clears "COMPROMISED".
+- No tactic signs a call, and a rescue changes nothing that colluders send. So usurpers who have handed a committee to themselves still sign only in that term's name.
+- The table's `rescued` column counts the handovers accepted from a stand-in, and `handovers` includes them. The `rescues:` line counts the calls and those handovers.
+- `--log` lists the calls right after their join, in order of committee.
+- Before a game's own chain, `--trace` shows every other chain on which that rests, directly or through further rescues. Each appears once, in order of committee, from its founders to the last term relied on.
