@@ -24,7 +24,9 @@ pub type Archive {
 }
   // Nobody is counted as a signer unless their signature on that very statement has arrived.
   claim every ledger in @ledgers {
-    every certificate in ledger.handovers { has_handover_signatures(@heard, certificate) }
+    every certificate in ledger.handovers {
+      certificate is :handed_over(tally) and has_handover_signatures(@heard, tally)
+    }
   }
 
   claim every ledger in @ledgers {
@@ -41,7 +43,7 @@ pub type Archive {
   claim every join in @register.joins { @heard.has(:join(join)) }
   claim every ledger in @ledgers {
     every certificate in ledger.handovers {
-      is_true_handover(@register.circles, certificate.statement)
+      is_true_handover(@register.circles, certificate.handover())
     }
   }
 

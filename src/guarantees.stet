@@ -23,8 +23,8 @@ pub proof fn results_are_endorsed_by_real_members(run: Simulation, game: Game) {
   archive_has_only_true_circles(run)
 }
 
-// Every term in a chain is a real one, and so is every handover. More than two thirds of the
-// committee's real members in the period before it signed it.
+// Every term in a chain is a real one, and so is every handover. Unless it was rescued, more than
+// two thirds of the committee's real members in the period before it signed it.
 pub proof fn chains_are_real(run: Simulation, committee: Committee) {
   require committee < run.scenario.layout.committees
 
@@ -34,20 +34,25 @@ pub proof fn chains_are_real(run: Simulation, committee: Committee) {
   }
 
   claim every certificate in ledger.handovers {
-    is_true_handover(run.truth.circles, certificate.statement)
-      and has_handover_signatures(run.archive.heard, certificate)
-      and run.truth.circles.get(certificate.statement.successor.start - 1) is some(before)
-      and is_endorsed(before.roster(committee), certificate.signers)
+    is_true_handover(run.truth.circles, certificate.handover())
+  }
+
+  claim every certificate in ledger.handovers {
+    if certificate is :handed_over(tally) {
+      has_handover_signatures(run.archive.heard, tally)
+        and run.truth.circles.get(tally.statement.successor.start - 1) is some(before)
+        and is_endorsed(before.roster(committee), tally.signers)
+    }
   }
 
   archive_has_only_true_circles(run)
   prove every i in 0..ledger.terms.size { ledger.terms[i].committee == committee }
   prove every i in 0..ledger.terms.size { is_true_term(run.truth.circles, ledger.terms[i]) }
   prove every i, certificate in ledger.handovers {
-    run.truth.circles.get(certificate.statement.successor.start - 1) is some(before)
+    run.truth.circles.get(certificate.handover().successor.start - 1) is some(before)
       and before.roster(committee) == ledger.terms[i].members.value
   } by {
-    members_last_through_a_term(run, committee, certificate.statement.successor.start - 1)
+    members_last_through_a_term(run, committee, certificate.handover().successor.start - 1)
   }
 }
 

@@ -1,6 +1,6 @@
 import ./circle { Period, ServerId, Term }
 import ./signing { Key, Tally }
-import ./statements { Game, Handover, Outcome, Verdict }
+import ./statements { Call, Game, Handover, Outcome, Verdict }
 
 // A term of committee 0.
 pub fn term(start: Period, take members: List<ServerId>) -> Term {
@@ -14,6 +14,10 @@ pub fn third() -> Term { term(9, [2, 3, 4, 5]) }
 
 pub fn handover(outgoing: Term, take successor: Term) -> Handover {
   Handover { outgoing_start: outgoing.start, successor }
+}
+
+pub fn call(period: Period, take missing: Handover, take stand_in: Term) -> Call {
+  Call { period, handover: Frozen.of(missing), stand_in: Frozen.of(stand_in) }
 }
 
 // The first game of committee 0 in that period.

@@ -1,4 +1,5 @@
 // Words the details of a simulation: what happened in each period, and the evidence for one game.
+import ./certificate { Certificate }
 import ./circle { Circle, Join, Term }
 import ./signing { Tally }
 import ./simulation { Simulation }
@@ -52,12 +53,11 @@ pub fn trace(run: Simulation, played: Played) -> Text {
   ledger = run.archive.ledgers[game.committee]
   var text =
     "period 0: committee {game.committee} is founded by {listed(ledger.terms[0].members)}\n"
-  for certificate in ledger.handovers[..ledger.find_term(game.period)] {
-    successor = certificate.statement.successor
-    text.add("period {successor.start}: handed over by {votes(certificate)}; ")
-    text.add(
-      "in: {only_in(successor, certificate.term)}; out: {only_in(certificate.term, successor)}\n"
-    )
+  for at, certificate in ledger.handovers[..ledger.find_term(game.period)] {
+    outgoing = ledger.terms[at]
+    successor = ledger.terms[at + 1]
+    text.add("period {successor.start}: {describe_certificate(certificate)}; ")
+    text.add("in: {only_in(successor, outgoing)}; out: {only_in(outgoing, successor)}\n")
   }
 
   text.add("period {game.period}: {describe_game(run, played)}\n")
@@ -66,6 +66,16 @@ pub fn trace(run: Simulation, played: Played) -> Text {
   }
 
   text
+}
+
+fn describe_certificate(certificate: Certificate) -> Text {
+  match certificate {
+    :handed_over(tally) => "handed over by {votes(tally)}"
+    :rescued(tally) => {
+      "rescued in period {tally.statement.period} by committee {tally.term.committee}, "
+        + "by {votes(tally)}"
+    }
+  }
 }
 
 fn votes<T>(certificate: Tally<T>) -> Text {

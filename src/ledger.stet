@@ -1,23 +1,27 @@
 // One committee's certified history: its chain of handovers, and the results that it endorsed. A
 // ledger checks that each certificate follows from its founders. It never sees the circle, so it's
-// for the archive to offer it only those of real terms.
+// for the archive to offer it only those of real terms. Nor does it see other committees' chains,
+// so it's for the archive to check a stand-in's.
+import ./certificate { Certificate }
 import ./circle { Period, ServerId, Term }
 import ./signing { Tally, is_endorsed }
-import ./statements { Game, Handover, Verdict }
+import ./statements { Call, Game, Handover, Verdict }
 
 pub type Ledger {
   pub readonly terms: List<Term>,
-  pub readonly handovers: List<Tally<Handover>>,  // handovers[i] leads from terms[i] to the next
+  pub readonly handovers: List<Certificate>,  // handovers[i] leads from terms[i] to the next
   pub readonly results: Map<Game, Tally<Verdict>>,
   pub readonly last_result_period: Period,
 }
   claim @terms.size == @handovers.size + 1 and @terms[0].start == 0
 
-  // Each term after the founders' was named by more than two thirds of the term before it.
+  // Each term after the founders' was named by more than two thirds of the term before it, or of
+  // the other committee's term that a call names.
   claim every i, certificate in @handovers {
-    is_endorsed(@terms[i].members, certificate.signers)
-      and certificate.statement.outgoing_start == @terms[i].start
-      and certificate.statement.successor == @terms[i + 1]
+    is_endorsed(certificate.term().members, certificate.signers())
+      and may_certify(certificate, outgoing: @terms[i])
+      and certificate.handover().outgoing_start == @terms[i].start
+      and certificate.handover().successor == @terms[i + 1]
       and @terms[i + 1].committee == @terms[i].committee
       and @terms[i + 1].start > @terms[i].start
   }
@@ -33,6 +37,15 @@ pub type Ledger {
 
   claim every game, _ in @results { game.period <= @last_result_period }
   claim @last_result_period == 0 or any game, _ in @results { game.period == @last_result_period }
+
+pub spec fn may_certify(certificate: Certificate, outgoing: Term) -> Bool {
+  match certificate {
+    :handed_over(tally) => tally.term == outgoing
+    :rescued(tally) => {
+      tally.term == tally.statement.stand_in.value and tally.term.committee != outgoing.committee
+    }
+  }
+}
 
 // `term` is in the chain, has begun by `period`, and hasn't been succeeded by then.
 pub spec fn serves_in(terms: [Term], term: Term, period: Period) -> Bool {
@@ -58,8 +71,15 @@ pub fn Ledger.find_term(self, period: Period) -> Size {
   @terms.find_last_where(term => term.start <= period) else panic("the founders begin in period 0")
 }
 
-// Extends the chain, if the certificate is the latest term's. A handover can't be backdated to a
-// period that already has a result, since that would change whose result it is.
+// Whether the handover leads on from the latest term. It can't be backdated to a period that
+// already has a result, since that would change whose result it is.
+fn Ledger.is_next(self, handover: Handover) -> Bool {
+  handover.outgoing_start == @latest_term().start
+    and handover.successor.committee == @latest_term().committee
+    and handover.successor.start > max(@latest_term().start, @last_result_period)
+}
+
+// Extends the chain, if the certificate is the latest term's.
 pub fn Ledger.add_handover(edit self, certificate: Tally<Handover>) -> ignorable Bool {
   claim @terms == if result { old @terms + [certificate.statement.successor] } else { old @terms }
   claim identical(@results, old @results)
@@ -75,15 +95,40 @@ pub fn Ledger.add_handover(edit self, certificate: Tally<Handover>) -> ignorable
       and next.start > latest.start
       and every game, _ in @results { game.period < next.start })
 
-  successor = certificate.statement.successor
   is_valid = certificate.is_certified()
     and certificate.term == @latest_term()
-    and certificate.statement.outgoing_start == certificate.term.start
-    and successor.committee == certificate.term.committee
-    and successor.start > max(certificate.term.start, @last_result_period)
+    and @is_next(certificate.statement)
   if not is_valid { return false }
-  @terms.push(successor)
-  @handovers.push(certificate)
+  @terms.push(certificate.statement.successor)
+  @handovers.push(:handed_over(certificate))
+  true
+}
+
+// Extends the chain, if the certificate is from the other committee's term that its call names.
+pub fn Ledger.add_rescue(edit self, certificate: Tally<Call>) -> ignorable Bool {
+  spec next = certificate.statement.handover.successor
+  claim @terms == if result { old @terms + [next] } else { old @terms }
+  claim identical(@results, old @results)
+
+  // Every valid certificate is accepted, and no other.
+  spec latest = old @terms[@terms.size - 1]
+  claim result
+    == (certificate.is_certified()
+      and certificate.term == certificate.statement.stand_in.value
+      and certificate.term.committee != latest.committee
+      and certificate.statement.handover.outgoing_start == latest.start
+      and next.committee == latest.committee
+      and next.start > latest.start
+      and every game, _ in @results { game.period < next.start })
+
+  call = certificate.statement
+  is_valid = certificate.is_certified()
+    and certificate.term == call.stand_in.value
+    and certificate.term.committee != @latest_term().committee
+    and @is_next(call.handover)
+  if not is_valid { return false }
+  @terms.push(call.handover.successor)
+  @handovers.push(:rescued(certificate))
   true
 }
 
@@ -117,7 +162,7 @@ pub fn Ledger.add_result(edit self, certificate: Tally<Verdict>) -> ignorable Bo
 
 // Whatever colluders sign, they can't put a false term or a false result in the ledger for any
 // period up to `until`, so long as they're no quorum by then and honest servers sign only what's
-// true.
+// true. A stand-in's members aren't in this ledger, so each rescue has to be known to be true.
 pub proof fn colluders_forge_nothing(
   ledger: Ledger,
   until: Period,
@@ -133,8 +178,9 @@ pub proof fn colluders_forge_nothing(
   }
 
   require every certificate in ledger.handovers {
-    is_true_term(certificate.statement.successor)
-      or every signer in certificate.signers { is_colluder(signer) }
+    is_true_term(certificate.handover().successor)
+      or (certificate is :handed_over(tally)
+        and every signer in tally.signers { is_colluder(signer) })
   }
 
   require every _, certificate in ledger.results {
@@ -155,7 +201,7 @@ pub proof fn colluders_forge_nothing(
       is_true_term(ledger.terms[i + 1])
     }
   } by {
-    quorum_has_an_honest_signer(ledger.terms[i].members, certificate.signers, is_colluder)
+    quorum_has_an_honest_signer(ledger.terms[i].members, certificate.signers(), is_colluder)
   }
 
   prove every i in 0..ledger.terms.size {

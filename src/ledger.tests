@@ -1,4 +1,4 @@
-import ./helpers { first, game_in, handover, second, signed_by, term, third, verdict }
+import ./helpers { call, first, game_in, handover, second, signed_by, term, third, verdict }
 
 fn ledger_of_two_terms() -> Ledger {
   var ledger = Ledger.new(first())
@@ -45,4 +45,27 @@ test "a recorded result can't be replaced, or undercut by a backdated handover" 
   expect not ledger.add_handover(signed_by([0, 1, 2], first(), handover(first(), second())))
   expect ledger.add_handover(signed_by([0, 1, 2], first(), handover(first(), third())))
   expect ledger.results[game_in(5)].statement.outcome == :drawn
+}
+
+fn stand_in() -> Term { Term { ..term(7, [6, 7, 8, 9]), committee: 1 } }
+
+test "a rescue needs a quorum of the term that its call names, and the chain goes on from it" {
+  var ledger = Ledger.new(first())
+  called = call(8, handover(first(), second()), stand_in())
+  expect not ledger.add_rescue(signed_by([0, 1, 2, 6, 7], stand_in(), called))
+  expect not ledger.add_rescue(signed_by([0, 1, 2], Term { ..first(), committee: 1 }, called))
+  expect ledger.add_rescue(signed_by([6, 7, 8], stand_in(), called))
+  expect ledger.add_result(signed_by([1, 2, 3], second(), verdict(second(), 5, :drawn)))
+  expect ledger.add_handover(signed_by([1, 2, 3], second(), handover(second(), third())))
+  expect ledger.terms == [first(), second(), third()]
+}
+
+test "a rescue can't repeat a handover, skip one, or come from the committee itself" {
+  var ledger = ledger_of_two_terms()
+  (missing, voters) = each(
+    (handover(first(), second()), stand_in()),
+    (handover(third(), term(10, [7])), stand_in()),
+    (handover(second(), third()), third()),
+  )
+  expect not ledger.add_rescue(signed_by(voters.members, voters, call(11, missing, voters)))
 }

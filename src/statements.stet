@@ -1,4 +1,4 @@
-// The two kinds of statement that committees sign.
+// The three kinds of statement that committees sign.
 import ./circle { Committee, Period, Term }
 
 // The period and the committee are part of a game's identity, so no other committee, and no earlier
@@ -20,3 +20,8 @@ pub data Verdict { game: Game, outcome: Outcome, term_start: Period }
 
 // The term that began in `outgoing_start` names the next term of its committee.
 pub data Handover { outgoing_start: Period, successor: Term }
+
+// With the join of `period`, another committee's term is asked to certify an overdue handover. Its
+// members sign the whole call, so that their signatures count for no other. The parts are frozen to
+// keep a call small, since every letter is as large as the largest kind.
+pub data Call { period: Period, handover: Frozen<Handover>, stand_in: Frozen<Term> }
