@@ -1,32 +1,34 @@
 // The node that keeps the community's results. It follows the joins to learn who really serves, and
 // gathers only their signatures, in whatever order they come. It offers each complete certificate
 // to the committee's ledger, which checks it against the chain.
+import ./certificate { Certificate }
 import ./circle { Circle, Committee, Period }
 import ./ledger { Ledger, serves_in }
 import ./messages { ArchiveMessage }
 import ./register { Register }
 import ./signing { Signature, Tally, is_endorsed }
-import ./statements { Game, Handover, Outcome, Verdict }
-import ./truth { is_part_of, is_true_handover, serves }
+import ./statements { Call, Game, Handover, Outcome, Verdict }
+import ./truth { is_part_of, is_true_call, is_true_handover, serves }
 
 // What a message may have to wait for.
 type Milestone =
   | period(Period)           // The joins up to this period have arrived.
   | term(Committee, Period)  // The committee's chain has reached the term that begins then.
+  | call(Call)               // This call has arrived.
 
 pub type Archive {
   pub readonly register: Register,
   pub readonly ledgers: List<Ledger>,          // by committee
   handovers: Map<Committee, Tally<Handover>>,  // from the latest term in each chain
+  calls: Set<Call>,
+  rescues: Map<Committee, Map<Call, Tally<Call>>>,  // of the next handover in each chain
   verdicts: Map<Verdict, Tally<Verdict>>,
   early: Map<Milestone, List<ArchiveMessage>>,
   pub readonly heard: ProofOnly<List<ArchiveMessage>>,  // every message that it has been given
 }
   // Nobody is counted as a signer unless their signature on that very statement has arrived.
   claim every ledger in @ledgers {
-    every certificate in ledger.handovers {
-      certificate is :handed_over(tally) and has_handover_signatures(@heard, tally)
-    }
+    every certificate in ledger.handovers { has_signatures(@heard, certificate) }
   }
 
   claim every ledger in @ledgers {
@@ -35,6 +37,12 @@ pub type Archive {
 
   claim every _, tally in @handovers { has_handover_signatures(@heard, tally) }
   claim every _, tally in @verdicts { has_verdict_signatures(@heard, tally) }
+  claim every _, tallies in @rescues {
+    every call, tally in tallies {
+      tally.statement == call and has_call_signatures(@heard, tally)
+    }
+  }
+
   claim every _, waiting in @early {
     every message in waiting { @heard.has(message) }
   }
@@ -58,12 +66,39 @@ pub type Archive {
     serves(@register.circles, tally.term, tally.statement.game.period)
   }
 
+  // A rescue is of a call that has arrived, by the term that really served in the call's period.
+  claim every call in @calls {
+    @heard.has(:call(call)) and is_true_call(@register.circles, call)
+  }
+  claim every ledger in @ledgers {
+    every certificate in ledger.handovers {
+      if certificate is :rescued(tally) {
+        @heard.has(:call(tally.statement)) and is_true_call(@register.circles, tally.statement)
+      }
+    }
+  }
+
+pub spec fn has_signatures(messages: [ArchiveMessage], certificate: Certificate) -> Bool {
+  match certificate {
+    :handed_over(tally) => has_handover_signatures(messages, tally)
+    :rescued(tally) => has_call_signatures(messages, tally)
+  }
+}
+
 pub spec fn has_handover_signatures(messages: [ArchiveMessage], tally: Tally<Handover>) -> Bool {
   every signer in tally.signers {
     any message in messages {
       message is :handover(signed)
         and signed.signer == signer
         and signed.statement == tally.statement
+    }
+  }
+}
+
+pub spec fn has_call_signatures(messages: [ArchiveMessage], tally: Tally<Call>) -> Bool {
+  every signer in tally.signers {
+    any message in messages {
+      message is :rescue(signed) and signed.signer == signer and signed.statement == tally.statement
     }
   }
 }
@@ -88,6 +123,8 @@ pub fn Archive.new(founding: Circle) -> Archive {
     register: Register.new(founding),
     ledgers: founders.map(term => Ledger.new(term)),
     handovers: Map(),
+    calls: Set(),
+    rescues: Map(),
     verdicts: Map(),
     early: Map(),
     heard: proof_only([]),
@@ -148,7 +185,9 @@ fn Archive.handle(edit self, take message: ArchiveMessage) -> Milestone? {
 
   needed = match message {
     :join(join) => join.period - 1
+    :call(call) => max(call.period, call.handover.successor.start)
     :handover(signature) => signature.statement.successor.start
+    :rescue(signature) => signature.statement.period
     :verdict(signature) => signature.statement.game.period
   }
 
@@ -162,8 +201,16 @@ fn Archive.handle(edit self, take message: ArchiveMessage) -> Milestone? {
       @register.follow(join)
       return :period(join.period)
     }
+    :call(call) => if @register.confirms_call(call) {
+      @calls.add(call)
+      return :call(call)
+    }
     :handover(signature) => if @count_handover(signature) {
       return :term(signature.statement.successor.committee, signature.statement.successor.start)
+    }
+    :rescue(signature) => if @count_rescue(signature) {
+      successor = signature.statement.handover.successor
+      return :term(successor.committee, successor.start)
     }
     :verdict(signature) => @count_verdict(signature)
   }
@@ -197,8 +244,48 @@ fn Archive.count_handover(edit self, signature: Signature<Handover>) -> Bool {
     @handovers.get_or_insert_by(committee, () => Tally.new(ledger.latest_term(), handover))
   tally.add(signature)
   if not ledger.add_handover(tally) { return false }
-  @handovers.swap_remove(committee)
+  @drop_tallies(committee)
   true
+}
+
+// Returns whether this signature extended the chain.
+fn Archive.count_rescue(edit self, signature: Signature<Call>) -> Bool {
+  proved require @heard.has(:rescue(signature))
+  claim @heard == old @heard and extends(@ledgers, old @ledgers)
+
+  call = signature.statement
+  if not @calls.has(call) {
+    @put_off(:rescue(signature), until: :call(call))
+    return false
+  }
+
+  // The stand-in's term has to be certified first, or two committees could vouch for each other.
+  committee = call.handover.successor.committee
+  for (chain, start) in [
+    (committee, call.handover.outgoing_start),
+    (call.stand_in.committee, call.stand_in.start),
+  ] {
+    if start > @ledgers[chain].latest_term().start {
+      @put_off(:rescue(signature), until: :term(chain, start))
+      return false
+    }
+  }
+
+  edit ledger = @ledgers[committee]
+  if call.handover.outgoing_start != ledger.latest_term().start { return false }
+
+  edit tallies = @rescues.get_or_insert(committee, Map())
+  edit tally = tallies.get_or_insert_by(call, () => Tally.new(call.stand_in.value, call))
+  tally.add(signature)
+  if not ledger.add_rescue(tally) { return false }
+  @drop_tallies(committee)
+  true
+}
+
+// Once a handover has a certificate, its other tallies have to make way for the next handover's.
+fn Archive.drop_tallies(edit self, committee: Committee) {
+  @handovers.swap_remove(committee)
+  @rescues.swap_remove(committee)
 }
 
 fn Archive.count_verdict(edit self, signature: Signature<Verdict>) {

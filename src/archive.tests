@@ -1,6 +1,6 @@
 import random
 import ./circle { Join, Layout, ServerId, Term }
-import ./helpers { first, game_in, handover, second, term, third, verdict }
+import ./helpers { call, first, game_in, handover, second, term, third, verdict }
 import ./signing { Key }
 
 // Committee 0 is founded by servers 0 to 3, each in a region of its own, and committee 1 by 4 to 6.
@@ -143,4 +143,111 @@ test "a signature for a committee that doesn't exist is ignored" {
   archive =
     archive_after(handover_votes([0, 1, 2], handover(first(), Term { ..second(), committee: 2 })))
   expect archive.ledgers[0].terms == [first()]
+}
+
+// Committee 1's terms, which follow from the same joins.
+fn other_term(start: Period, take members: List<ServerId>) -> Term {
+  Term { ..term(start, members), committee: 1 }
+}
+
+fn other_first() -> Term { other_term(0, [4, 5, 6]) }
+fn other_second() -> Term { other_term(5, [0, 5, 6]) }
+fn other_handover() -> Handover { handover(other_first(), other_second()) }
+
+// The joins, and the handover that brings committee 1's chain to its second term.
+fn ready_stand_in() -> List<ArchiveMessage> {
+  joins() + handover_votes([4, 5, 6], other_handover())
+}
+
+fn call_in(period: Period) -> Call { call(period, handover(first(), second()), other_second()) }
+
+fn rescue_votes(signers: [ServerId], statement: Call) -> List<ArchiveMessage> {
+  signers.map(signer => ArchiveMessage.rescue(Key.issue(signer).sign(statement)))
+}
+
+// The call, and the signatures of all the members that it names.
+fn rescue(called: Call) -> List<ArchiveMessage> {
+  rescue_votes(called.stand_in.members, called) + [ArchiveMessage.call(called)]
+}
+
+test "in any order, a rescue is accepted as soon as all that it rests on has arrived" (seed: u64) {
+  needed = joins()[..6] + handover_votes([4, 5, 6], other_handover()) + rescue(call_in(6))
+  var messages = needed + needed, rng = random.new(seed)
+  rng.shuffle(edit messages)
+
+  var archive = archive_given(verdict_votes([1, 2, 3], verdict(second(), 5, :drawn)))
+  for at, message in messages {
+    archive.receive(message)
+    is_due = needed.all(each_needed => messages[..at + 1].has(each_needed))
+    expect archive.ledgers[0].terms.has(second()) == is_due
+    expect (archive.outcome_of(game_in(5)) == :drawn) == is_due
+  }
+}
+
+test "signatures on different calls don't add up, with each other or with the outgoing members'" {
+  archive = archive_given(
+    ready_stand_in()
+      + [ArchiveMessage.call(call_in(6)), :call(call_in(7))]
+      + rescue_votes([0, 5], call_in(6))
+      + rescue_votes([5, 6, 1, 2], call_in(7))
+      + handover_votes([1, 2, 5, 6], handover(first(), second()))
+  )
+  expect archive.ledgers[0].terms == [first()]
+}
+
+test "the first certificate is kept, and a tally that it overtook doesn't hold up the next" {
+  is_rescue_first = each(true, false)
+  ordinary = handover_votes([0, 1, 2], handover(first(), second()))
+  rescued = rescue(call_in(6)).reversed()
+  (winner, loser) = if is_rescue_first { (rescued, ordinary) } else { (ordinary, rescued) }
+  archive = archive_given(
+    ready_stand_in()
+      + loser[..2]
+      + winner
+      + loser
+      + handover_votes([1, 2, 4], handover(second(), third()))
+  )
+  expect archive.ledgers[0].terms == [first(), second(), third()]
+  expect (archive.ledgers[0].handovers[0] is :rescued(_)) == is_rescue_first
+}
+
+test "two committees can't rescue each other on the strength of those same rescues" {
+  var archive = archive_after(rescue(call_in(6)) + rescue(call(7, other_handover(), second())))
+  expect archive.ledgers.all(ledger => ledger.handovers.is_empty())
+
+  // Once one of them has a certificate of its own, it can rescue the other.
+  for message in handover_votes([0, 1, 2], handover(first(), second())) { archive.receive(message) }
+  expect archive.ledgers[0].handovers is [:handed_over(_)]
+  expect archive.ledgers[1].handovers is [:rescued(_)]
+}
+
+test "a rescue of a later handover waits for the one before" {
+  later = call(9, handover(second(), third()), other_term(9, [0, 1, 6]))
+  var archive = archive_given(
+    ready_stand_in()
+      + handover_votes([0, 5, 6], handover(other_second(), later.stand_in))
+      + rescue(later)
+  )
+  expect archive.ledgers[0].terms == [first()]
+  for message in rescue(call_in(6)) { archive.receive(message) }
+  expect archive.ledgers[0].terms == [first(), second(), third()]
+}
+
+test "a call is refused unless it's for a real handover, on another committee's term of that period" {
+  called = each(
+    call(6, handover(first(), term(5, [0, 1, 2])), other_second()),
+    call(6, handover(first(), Term { ..second(), committee: 2 }), other_second()),
+    call(6, handover(first(), second()), other_first()),
+    call(6, handover(first(), second()), other_term(5, [6])),
+    call(6, handover(first(), second()), Term { ..other_second(), committee: 2 }),
+    call(4, handover(first(), second()), first()),
+  )
+  expect archive_given(ready_stand_in() + rescue(called)).ledgers[0].terms == [first()]
+}
+
+test "a stand-in can't decide the game of the committee that it rescued" {
+  archive = archive_given(
+    ready_stand_in() + rescue(call_in(6)) + verdict_votes([0, 5, 6], verdict(second(), 6, :drawn))
+  )
+  expect archive.ledgers[0].terms == [first(), second()] and archive.outcome_of(game_in(6)) is none
 }

@@ -96,6 +96,7 @@ pub spec fn Memory.permits(self, letter: Letter) -> Bool {
         and @vouches_for_verdict(signed.statement)
         and @has_mandate(signed.statement.game.committee, signed.statement.term_start)
     }
+    :to_archive(:call(_)) | :to_archive(:rescue(_)) => false
     :to_server(_, :join(_)) | :to_archive(:join(_)) | :to_server(_, :report(_, _)) => false
   }
 }

@@ -1,15 +1,20 @@
 // Everything that travels over the network.
 import ./circle { Join, ServerId }
 import ./signing { Signature }
-import ./statements { Game, Handover, Outcome, Verdict }
+import ./statements { Call, Game, Handover, Outcome, Verdict }
 
-// Joins and reports aren't signed. Only the simulator sends them, and the nodes trust it.
+// Joins, reports and calls aren't signed. Only the simulator sends them, and the nodes trust it.
 pub type ServerMessage =
   | join(Join)
   | report(Game, Outcome)  // how a game ended, from its players
   | handover(Signature<Handover>)
 
-pub type ArchiveMessage = join(Join) | handover(Signature<Handover>) | verdict(Signature<Verdict>)
+pub type ArchiveMessage =
+  | join(Join)
+  | call(Call)
+  | handover(Signature<Handover>)
+  | rescue(Signature<Call>)
+  | verdict(Signature<Verdict>)
 
 pub type Letter = to_server(ServerId, ServerMessage) | to_archive(ArchiveMessage)
 
@@ -17,7 +22,9 @@ pub type Letter = to_server(ServerId, ServerMessage) | to_archive(ArchiveMessage
 pub spec fn Letter.signer(self) -> ServerId? {
   match self {
     :to_server(_, :handover(signed)) | :to_archive(:handover(signed)) => signed.signer
+    :to_archive(:rescue(signed)) => signed.signer
     :to_archive(:verdict(signed)) => signed.signer
+    :to_archive(:call(_)) => none
     :to_server(_, :join(_)) | :to_archive(:join(_)) | :to_server(_, :report(_, _)) => none
   }
 }

@@ -1,8 +1,8 @@
 // Who really sat in each committee in each period. It follows from the founding and the public list
 // of joins alone, so nothing that anyone signs can change it.
 import ./circle { Circle, Committee, Join, Period, Term }
-import ./statements { Handover }
-import ./truth { Timeline, Truth, follows, is_part_of, is_true_handover, serves }
+import ./statements { Call, Handover }
+import ./truth { Timeline, Truth, follows, is_part_of, is_true_call, is_true_handover, serves }
 
 pub type Register {
   pub readonly circle: Circle,  // what the joins so far have made of the founding
@@ -75,6 +75,17 @@ pub fn Register.confirms(self, handover: Handover) -> Bool {
   successor.start > 0
     and @term_in(successor.committee, successor.start) == successor
     and @term_in(successor.committee, successor.start - 1).start == handover.outgoing_start
+}
+
+// Whether the call is for a real handover, and names a real term of the call's period.
+pub fn Register.confirms_call(self, call: Call) -> Bool {
+  require call.period <= @circle.period, call.handover.successor.start <= @circle.period
+  claim result == is_true_call(@circles, call)
+
+  call.handover.successor.committee < @circle.layout.committees
+    and call.stand_in.committee < @circle.layout.committees
+    and @confirms(call.handover)
+    and @term_in(call.stand_in.committee, call.period) == call.stand_in.value
 }
 
 // A register that began from the true circle, and has followed only true joins, has only true

@@ -2,7 +2,7 @@
 // none of it runs.
 import ./circle { Circle, Committee, Join, Period, ServerId, Term }
 import ./messages { Letter }
-import ./statements { Handover, Played, Verdict }
+import ./statements { Call, Handover, Played, Verdict }
 
 // The circle in each period that someone knows of.
 pub type Timeline = SpecMap<Period, Circle>
@@ -59,6 +59,12 @@ pub spec fn serves(timeline: Timeline, term: Term, period: Period) -> Bool {
   timeline.get(period) is some(circle) and circle.has_term(term)
 }
 
+// The call is for a true handover, and names the term that serves in the call's period.
+pub spec fn is_true_call(timeline: Timeline, call: Call) -> Bool {
+  is_true_handover(timeline, call.handover.value)
+    and serves(timeline, call.stand_in.value, call.period)
+}
+
 // Each join made the next period's circle of the one before.
 pub spec fn follows(timeline: Timeline, joins: [Join]) -> Bool {
   every period, join in joins {
@@ -70,11 +76,17 @@ pub spec fn follows(timeline: Timeline, joins: [Join]) -> Bool {
 }
 
 // What has really happened in a run so far.
-pub spec data Truth { colluders: Size, circles: Timeline, joins: List<Join>, played: List<Played> }
+pub spec data Truth {
+  colluders: Size,
+  circles: Timeline,
+  joins: List<Join>,
+  played: List<Played>,
+  calls: List<Call>,
+}
 
 pub spec fn Truth.new(colluders: Size, founding: Circle) -> Truth {
   circles = SpecMap<Period, Circle>().with_entry(0, founding)
-  Truth { colluders, circles, joins: [], played: [] }
+  Truth { colluders, circles, joins: [], played: [], calls: [] }
 }
 
 pub spec fn Truth.follows_joins(self) -> Bool { follows(@circles, @joins) }
@@ -84,6 +96,7 @@ pub spec fn Truth.extends(self, earlier: Truth) -> Bool {
     and is_part_of(earlier.circles, @circles)
     and earlier.joins.is_prefix_of(@joins)
     and earlier.played.is_prefix_of(@played)
+    and earlier.calls.is_prefix_of(@calls)
 }
 
 // The game ended so, and the verdict names the term that served in its period.
@@ -101,6 +114,8 @@ pub spec fn Truth.allows(self, letter: Letter) -> Bool {
     :to_server(_, :handover(signed)) | :to_archive(:handover(signed)) => {
       signed.signer < @colluders or is_true_handover(@circles, signed.statement)
     }
+    :to_archive(:call(call)) => @calls.has(call)
+    :to_archive(:rescue(signed)) => signed.signer < @colluders or @calls.has(signed.statement)
     :to_archive(:verdict(signed)) => signed.signer < @colluders or @confirms(signed.statement)
   }
 }
