@@ -1,8 +1,9 @@
 // What an honest server has seen, and what that permits it to sign. This is only for proofs.
+import ./certificate { Certificate }
 import ./circle { Circle, Committee, Period, ServerId }
 import ./messages { Letter, ServerMessage }
 import ./signing { Tally, is_endorsed }
-import ./statements { Handover, Verdict }
+import ./statements { Call, Handover, Verdict }
 import ./truth { Timeline, Truth, is_part_of, is_true_handover, sits }
 
 pub spec data Memory {
@@ -10,7 +11,7 @@ pub spec data Memory {
   first: Circle,  // the one that it started from
   circles: Timeline,
   heard: List<ServerMessage>,
-  certificates: List<Tally<Handover>>,
+  certificates: List<Certificate>,
 }
 
 pub spec fn Memory.new(server: ServerId, first: Circle) -> Memory {
@@ -61,11 +62,33 @@ pub spec fn Memory.backs(self, tally: Tally<Handover>) -> Bool {
     }
 }
 
+// The tally is among the members that its call names, whose signatures it has heard.
+pub spec fn Memory.backs_rescue(self, tally: Tally<Call>) -> Bool {
+  tally.term == tally.statement.stand_in.value and every signer in tally.signers {
+    any message in @heard {
+      message is :rescue(signed) and signed.signer == signer and signed.statement == tally.statement
+    }
+  }
+}
+
+// More than two thirds of the outgoing members signed a true handover, or of a stand-in that the
+// server heard called for it.
+pub spec fn Memory.accepts(self, certificate: Certificate) -> Bool {
+  is_endorsed(certificate.term().members, certificate.signers()) and match certificate {
+    :handed_over(tally) => @backs(tally)
+    :rescued(tally) => {
+      @backs_rescue(tally)
+        and @heard.has(:call(tally.statement))
+        and is_true_handover(@circles, tally.statement.handover.value)
+    }
+  }
+}
+
 // The term is the founders', or the server has seen its handover certified.
 pub spec fn Memory.has_mandate(self, committee: Committee, start: Period) -> Bool {
   start == 0 or any certificate in @certificates {
-    certificate.statement.successor.committee == committee
-      and certificate.statement.successor.start == start
+    certificate.handover().successor.committee == committee
+      and certificate.handover().successor.start == start
   }
 }
 
@@ -83,6 +106,12 @@ pub spec fn Memory.vouches_for_verdict(self, verdict: Verdict) -> Bool {
     and sits(@circles, @server, game.period, game.committee, verdict.term_start)
 }
 
+// The call was made, and the server sat in the stand-in's term in the call's period.
+pub spec fn Memory.vouches_for_call(self, call: Call) -> Bool {
+  @heard.has(:call(call))
+    and sits(@circles, @server, call.period, call.stand_in.committee, call.stand_in.start)
+}
+
 // A server sends only its own signatures, on what it can vouch for, for a term that has a mandate.
 pub spec fn Memory.permits(self, letter: Letter) -> Bool {
   match letter {
@@ -96,7 +125,12 @@ pub spec fn Memory.permits(self, letter: Letter) -> Bool {
         and @vouches_for_verdict(signed.statement)
         and @has_mandate(signed.statement.game.committee, signed.statement.term_start)
     }
-    :to_archive(:call(_)) | :to_archive(:rescue(_)) => false
+    :to_server(_, :rescue(signed)) | :to_archive(:rescue(signed)) => {
+      signed.signer == @server
+        and @vouches_for_call(signed.statement)
+        and @has_mandate(signed.statement.stand_in.committee, signed.statement.stand_in.start)
+    }
+    :to_server(_, :call(_)) | :to_archive(:call(_)) => false
     :to_server(_, :join(_)) | :to_archive(:join(_)) | :to_server(_, :report(_, _)) => false
   }
 }

@@ -7,7 +7,9 @@ import ./statements { Call, Game, Handover, Outcome, Verdict }
 pub type ServerMessage =
   | join(Join)
   | report(Game, Outcome)  // how a game ended, from its players
+  | call(Call)
   | handover(Signature<Handover>)
+  | rescue(Signature<Call>)
 
 pub type ArchiveMessage =
   | join(Join)
@@ -22,9 +24,9 @@ pub type Letter = to_server(ServerId, ServerMessage) | to_archive(ArchiveMessage
 pub spec fn Letter.signer(self) -> ServerId? {
   match self {
     :to_server(_, :handover(signed)) | :to_archive(:handover(signed)) => signed.signer
-    :to_archive(:rescue(signed)) => signed.signer
+    :to_server(_, :rescue(signed)) | :to_archive(:rescue(signed)) => signed.signer
     :to_archive(:verdict(signed)) => signed.signer
-    :to_archive(:call(_)) => none
+    :to_server(_, :call(_)) | :to_archive(:call(_)) => none
     :to_server(_, :join(_)) | :to_archive(:join(_)) | :to_server(_, :report(_, _)) => none
   }
 }
@@ -36,4 +38,13 @@ pub fn publish_handover(signature: Signature<Handover>, edit outbox: List<Letter
   }
 
   outbox.push(:to_archive(:handover(signature)))
+}
+
+// So does a signature on a call.
+pub fn publish_rescue(signature: Signature<Call>, edit outbox: List<Letter>) {
+  for member in signature.statement.handover.successor.members {
+    outbox.push(:to_server(member, :rescue(signature)))
+  }
+
+  outbox.push(:to_archive(:rescue(signature)))
 }

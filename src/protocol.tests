@@ -71,7 +71,8 @@ fn Referee.check_letter(edit self, server: ServerId, letter: Letter) {
       expect @played.has(Played { game, outcome }) and term_start == term.start
       @check_mandate(server, term)
     }
-    :to_archive(:call(_)) | :to_archive(:rescue(_)) => panic("nothing was called")
+    :to_server(_, :rescue(_)) | :to_archive(:rescue(_)) => panic("nothing was called")
+    :to_server(_, :call(_)) | :to_archive(:call(_)) => panic("a server posed as the world")
     :to_server(_, :join(_)) | :to_archive(:join(_)) | :to_server(_, :report(_, _)) => {
       panic("a server posed as the world")
     }

@@ -1,10 +1,11 @@
 // The rules that each honest server follows. A server knows only its own state and the messages
 // that it's given, which may come late, twice or out of order. It has no clock.
+import ./certificate { Certificate }
 import ./circle { Circle, Committee, Join, Period, Term }
 import ./memory { Memory }
-import ./messages { Letter, ServerMessage, publish_handover }
-import ./signing { Key, Signature, Tally, is_endorsed }
-import ./statements { Game, Handover, Outcome, Verdict }
+import ./messages { Letter, ServerMessage, publish_handover, publish_rescue }
+import ./signing { Key, Signature, Tally }
+import ./statements { Call, Game, Handover, Outcome, Verdict }
 import ./truth { sits }
 
 // This server's place in the term of `committee` that begins in `start`.
@@ -13,7 +14,7 @@ data Seat { committee: Committee, start: Period }
 fn Seat.in_term(term: Term) -> Seat { Seat { committee: term.committee, start: term.start } }
 
 // Something to sign for a seat.
-type Duty = hand_over(successor: Term) | endorse(Game, Outcome)
+type Duty = hand_over(successor: Term) | endorse(Game, Outcome) | rescue(Call)
 
 spec fn Duty.is_true(self, seat: Seat, memory: Memory) -> Bool {
   match self {
@@ -25,6 +26,7 @@ spec fn Duty.is_true(self, seat: Seat, memory: Memory) -> Bool {
       game.committee == seat.committee
         and memory.vouches_for_verdict(Verdict { game, outcome, term_start: seat.start })
     }
+    :rescue(call) => seat == Seat.in_term(call.stand_in) and memory.vouches_for_call(call)
   }
 }
 
@@ -52,6 +54,9 @@ pub type Server {
   seats: List<Seat> = [],
   pauses: Map<Seat, Pause> = Map(),
   endorsed: Set<Game> = Set(),
+  calls: Set<Call> = Set(),
+  // The stand-ins' signatures for each paused seat. They may arrive ahead of their call.
+  rescues: Map<Seat, Map<Call, Tally<Call>>> = Map(),
   // Messages that can't be understood until the circle has reached that period.
   early: Map<Period, List<ServerMessage>> = Map(),
   pub readonly memory: ProofOnly<Memory>,
@@ -63,9 +68,11 @@ pub type Server {
     if @memory.circles.has(period) { period <= @circle.period }
   }
 
-  // A mandate takes more than two thirds of the outgoing members.
-  claim every certificate in @memory.certificates {
-    @memory.backs(certificate) and is_endorsed(certificate.term.members, certificate.signers)
+  // A mandate takes more than two thirds of the outgoing members, or of a stand-in that was called.
+  claim every certificate in @memory.certificates { @memory.accepts(certificate) }
+  claim every call in @calls { @memory.heard.has(:call(call)) }
+  claim every _, tallies in @rescues {
+    every call, tally in tallies { tally.statement == call and @memory.backs_rescue(tally) }
   }
 
   // Its seats are where its circles put it, and each is paused until it has a mandate.
@@ -147,7 +154,9 @@ fn Server.handle(edit self, take message: ServerMessage, edit outbox: List<Lette
   needed = match message {
     :join(join) => join.period - 1
     :report(game, _) => game.period
+    :call(call) => call.period
     :handover(signature) => signature.statement.successor.start
+    :rescue(signature) => signature.statement.period
   }
 
   if needed > @circle.period {
@@ -158,7 +167,9 @@ fn Server.handle(edit self, take message: ServerMessage, edit outbox: List<Lette
   match message {
     :join(join) => if join.period > @circle.period { @reshuffle(join, edit outbox) }
     :report(game, outcome) => @judge(game, outcome, edit outbox)
+    :call(call) => @answer_call(call, edit outbox)
     :handover(signature) => @count_handover(signature, edit outbox)
+    :rescue(signature) => @count_rescue(signature, edit outbox)
   }
 }
 
@@ -201,12 +212,71 @@ fn Server.count_handover(edit self, signature: Signature<Handover>, edit outbox:
   seat = Seat.in_term(signature.statement.successor)
   edit pause = @pauses.get(seat) else return
   pause.handover.add(signature)
-  if not pause.handover.is_certified() { return }
+  if pause.handover.is_certified() {
+    @resume(seat, proof_only(:handed_over(pause.handover)), edit outbox)
+  }
+}
 
-  duties = replace(edit pause.duties, [])
-  @memory = proof_only(Memory { ..@memory, certificates: @memory.certificates + [pause.handover] })
-  @pauses.swap_remove(seat)
-  for duty in take duties {
+// A call may be to this server as an incoming member, as one of the stand-in, or as both.
+fn Server.answer_call(edit self, call: Call, edit outbox: List<Letter>) {
+  proved require @memory.heard.has(:call(call)), call.period <= @circle.period
+  claim @memory.extends(old @memory) and @memory.heard == old @memory.heard
+  claim @memory.permits_additions(old outbox, outbox)
+
+  if @calls.has(call) { return }
+  @calls.add(call)
+  if @seats.last_where(held => held.start <= call.period) is some(seat)
+      and seat == Seat.in_term(call.stand_in) {
+    @assign(seat, :rescue(call), edit outbox)
+  }
+
+  @resume_if_rescued(call, edit outbox)
+}
+
+fn Server.count_rescue(edit self, signature: Signature<Call>, edit outbox: List<Letter>) {
+  proved require @memory.heard.has(:rescue(signature))
+  claim @memory.extends(old @memory) and @memory.heard == old @memory.heard
+  claim @memory.permits_additions(old outbox, outbox)
+
+  call = signature.statement
+  seat = Seat.in_term(call.handover.successor)
+  if not @pauses.has(seat) { return }
+  edit tallies = @rescues.get_or_insert(seat, Map())
+  edit tally = tallies.get_or_insert_by(call, () => Tally.new(call.stand_in.value, call))
+  tally.add(signature)
+  if tally.is_certified() { @resume_if_rescued(call, edit outbox) }
+}
+
+// Colluders can sign a call that names themselves, so one counts only if the simulator made it.
+fn Server.resume_if_rescued(edit self, call: Call, edit outbox: List<Letter>) {
+  claim @memory.extends(old @memory) and @memory.heard == old @memory.heard
+  claim @memory.permits_additions(old outbox, outbox)
+
+  seat = Seat.in_term(call.handover.successor)
+  pause = @pauses.get(seat) else return
+  tallies = @rescues.get(seat) else return
+  tally = tallies.get(call) else return
+  if @calls.has(call) and tally.is_certified() and call.handover.value == pause.handover.statement {
+    @resume(seat, proof_only(:rescued(tally)), edit outbox)
+  }
+}
+
+// Ends the seat's pause, and does all that was put off.
+fn Server.resume(
+  edit self,
+  seat: Seat,
+  certificate: ProofOnly<Certificate>,
+  edit outbox: List<Letter>,
+) {
+  proved require @memory.accepts(certificate),
+    seat == Seat.in_term(certificate.handover().successor)
+  claim @memory.extends(old @memory) and @memory.heard == old @memory.heard
+  claim @memory.permits_additions(old outbox, outbox)
+
+  @memory = proof_only(Memory { ..@memory, certificates: @memory.certificates + [certificate] })
+  @rescues.swap_remove(seat)
+  pause = @pauses.swap_remove(seat) else panic("only a paused seat resumes")
+  for duty in take pause.duties {
     invariant @memory.permits_additions(old outbox, outbox)
 
     @assign(seat, duty, edit outbox)
@@ -245,5 +315,6 @@ fn Server.assign(edit self, seat: Seat, take duty: Duty, edit outbox: List<Lette
       verdict = Verdict { game, outcome, term_start: seat.start }
       outbox.push(:to_archive(:verdict(@key.sign(verdict))))
     }
+    :rescue(call) => publish_rescue(@key.sign(call), edit outbox)
   }
 }

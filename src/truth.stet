@@ -114,8 +114,10 @@ pub spec fn Truth.allows(self, letter: Letter) -> Bool {
     :to_server(_, :handover(signed)) | :to_archive(:handover(signed)) => {
       signed.signer < @colluders or is_true_handover(@circles, signed.statement)
     }
-    :to_archive(:call(call)) => @calls.has(call)
-    :to_archive(:rescue(signed)) => signed.signer < @colluders or @calls.has(signed.statement)
+    :to_server(_, :call(call)) | :to_archive(:call(call)) => @calls.has(call)
+    :to_server(_, :rescue(signed)) | :to_archive(:rescue(signed)) => {
+      signed.signer < @colluders or @calls.has(signed.statement)
+    }
     :to_archive(:verdict(signed)) => signed.signer < @colluders or @confirms(signed.statement)
   }
 }
