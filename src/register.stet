@@ -65,6 +65,22 @@ pub fn Register.term_in(self, committee: Committee, period: Period) -> read Term
   @terms[committee][@terms[committee].partition_point(term => term.start <= period) - 1]
 }
 
+// The committee's first handover after `period`, if there has been one.
+pub fn Register.handover_after(self, committee: Committee, period: Period) -> Handover? {
+  require committee < @circle.layout.committees, period <= @circle.period
+  claim if result is some(handover) {
+    handover.successor.committee == committee
+      and is_true_handover(@circles, handover)
+      and handover.outgoing_start <= period < handover.successor.start
+  } else {
+    @circle.term_starts[committee] <= period
+  }
+
+  terms = @terms[committee]
+  next = terms.partition_point(term => term.start <= period)
+  Handover { outgoing_start: terms[next - 1].start, successor: try terms.get(next) }
+}
+
 // Whether the handover is from a real term to the very next, and is dated when that began.
 pub fn Register.confirms(self, handover: Handover) -> Bool {
   require handover.successor.committee < @circle.layout.committees
