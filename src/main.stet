@@ -4,6 +4,7 @@ import io
 import ./circle { Divisions, Layout, Rule, max_regions }
 import ./coalition { Tactic }
 import ./history
+import ./lookout { Patience }
 import ./network { Conditions, Delay, LossPercent }
 import ./report
 import ./simulation { Scenario }
@@ -24,6 +25,7 @@ data Options {
   period: u32 = 100,           // the milliseconds from one join to the next
   delay: Delay = 40,           // the most milliseconds that a message takes
   loss: LossPercent = 5,       // the percentage of messages that are lost and sent again
+  rescue: Patience?,           // call on another committee once a handover is N periods overdue
   seed: u64 = 1,               // the same seed and options give the same run
   log: Bool,                   // also list every join and every game's result
   trace: GameNumber?,          // also follow this game's result back through the handovers
@@ -45,6 +47,7 @@ fn Options.scenario(self) -> Scenario {
     games_per_period: @games,
     period_length: @period,
     conditions: Conditions { max_delay: @delay, loss: @loss },
+    rescue_after: @rescue,
     seed: @seed,
   }
 }

@@ -142,6 +142,7 @@ test "options that make no sense are refused" with scenarios {
     ("--trace 0", "--trace"),
     ("--loss 100", "--loss"),
     ("--delay 0", "--delay"),
+    ("--rescue 0", "--rescue"),
     ("--rule dove", "--rule"),
   )
   with_tool(() => {
@@ -179,7 +180,7 @@ fn expected_row(committee: Size, story: Story) -> Text {
     row.add("sound")
   }
 
-  if story.is_stalled {
+  if story.stalled_in is not none {
     row.add(", stalled after the term of period {story.chain[story.chain.size - 1].0}")
   }
 

@@ -48,3 +48,10 @@ pub fn publish_rescue(signature: Signature<Call>, edit outbox: List<Letter>) {
 
   outbox.push(:to_archive(:rescue(signature)))
 }
+
+// A call goes once to each server that it concerns, and to the archive.
+pub fn publish_call(call: Call, edit outbox: List<Letter>) {
+  readers = Set.of(call.stand_in.members).union(Set.of(call.handover.successor.members))
+  for reader in readers { outbox.push(:to_server(reader, :call(call))) }
+  outbox.push(:to_archive(:call(call)))
+}

@@ -1,5 +1,7 @@
 // A plain model of the spec, which has no nodes, signatures or network. It takes only the founders'
-// places, the joins and the games from a run, and calls none of the code that it checks.
+// places, the joins and the games from a run, and calls none of the code that it checks. What's
+// called depends on the network's timing, so it takes the calls too, and works them out for itself
+// only for the quickest and the slowest networks.
 import random
 import ./circle { Layout, Rule, ServerId }
 import ./coalition { Tactic }
@@ -19,8 +21,21 @@ pub data Story {
   fates: Map<Game, Fate> = Map(),
   worst_in: Size = 0,
   compromised_in: Size? = none,
-  usurped_in: Size? = none,  // after which the colluders sign no more handovers
-  is_stalled: Bool = false,
+  usurped_in: Size? = none,     // after which the colluders sign no more handovers
+  stalled_in: Size? = none,     // when the oldest handover that's missing was due
+  rescued_in: List<Size> = [],  // when the handovers that only a stand-in could certify were due
+}
+
+// A call, in plain numbers.
+pub data Plea { period: Size, committee: Size, due_in: Size, stand_in: Size }
+
+pub fn pleas_of(run: Simulation) -> List<Plea> {
+  run.calls.map(call => Plea {
+    period: call.period,
+    committee: call.handover.successor.committee,
+    due_in: call.handover.successor.start,
+    stand_in: call.stand_in.committee,
+  })
 }
 
 // Which of `parts` equal parts of the circle a position is in.
@@ -74,19 +89,69 @@ pub fn Story.share_in(self, period: Size) -> F64 {
   if @liars[period] == 0 { 0.0 } else { F64(@liars[period]) / F64(@rosters[period].size) }
 }
 
-// By committee.
-pub fn stories(run: Simulation) -> List<Story> {
-  periods = positions_by_period(run)
-  committees = run.scenario.layout.committees
-  List.filled_by(committees, committee => {
-    story_of(run, committee, periods.map(positions => roster_of(positions, committee, committees)))
-  })
+// Whether the committee's chain reaches that period, and its honest members are a quorum then.
+pub fn Story.can_stand_in(self, period: Size) -> Bool {
+  members = @rosters[period].size
+  (@stalled_in else period + 1) > period and is_over_two_thirds(members - @liars[period], members)
 }
 
-fn story_of(run: Simulation, committee: Size, rosters: [Roster]) -> Story {
+// By committee.
+pub fn stories(run: Simulation) -> List<Story> {
+  stories_of(run, positions_by_period(run), pleas_of(run))
+}
+
+// It begins with no rescue, and adds one at a time, so none can rest on itself.
+fn stories_of(run: Simulation, periods: [List<u32>], pleas: [Plea]) -> List<Story> {
+  committees = run.scenario.layout.committees
+  var told = List.filled_by(committees, committee => {
+    rosters = periods.map(positions => roster_of(positions, committee, committees))
+    story_of(run, committee, rosters, rescued_in: [])
+  })
+
+  loop {
+    plea = pleas.first_where(made => {
+      told[made.committee].stalled_in == made.due_in
+        and told[made.stand_in].can_stand_in(made.period)
+    }) else return told
+
+    story = told[plea.committee]
+    told[plea.committee] =
+      story_of(run, plea.committee, story.rosters, story.rescued_in + [plea.due_in])
+  }
+}
+
+// The calls of a run in which all messages arrive before the next join, or else none do.
+pub fn expected_pleas(run: Simulation, patience: Int, do_all_arrive: Bool) -> List<Plea> {
+  periods = positions_by_period(run)
+  var pleas = List<Plea>()
+  for period in 1..periods.size {
+    missing = stories_of(run, periods[..period], pleas).map(story => {
+      if do_all_arrive {
+        story.stalled_in
+      } else {
+        story.rosters.find_where(roster => roster != story.rosters[0])
+      }
+    })
+
+    is_behind = missing.map(due => due is some(due_in) and due_in <= period - patience)
+    if not is_behind.has(false) { continue }
+    for committee, due in missing {
+      if due is some(due_in) and is_behind[committee] {
+        last = pleas.last_where(plea => plea.committee == committee and plea.due_in == due_in)
+        var stand_in = ((last?.stand_in else committee) + 1) % missing.size
+        while is_behind[stand_in] { stand_in = (stand_in + 1) % missing.size }
+        pleas.push(Plea { period, committee, due_in, stand_in })
+      }
+    }
+  }
+
+  pleas
+}
+
+fn story_of(run: Simulation, committee: Size, rosters: [Roster], rescued_in: [Size]) -> Story {
   tactic = run.scenario.tactic
   liars = rosters.map(roster => roster.count(server => server < run.scenario.colluders))
-  var story = Story { rosters, liars, chain: [(0, rosters[0])] }
+  var story = Story { rosters, liars, chain: [(0, rosters[0])], rescued_in }
   for period, roster in rosters {
     if period > 0 and roster != rosters[period - 1] {
       outgoing = rosters[period - 1]
@@ -99,8 +164,9 @@ fn story_of(run: Simulation, committee: Size, rosters: [Roster]) -> Story {
       }
 
       signers = if do_liars_sign { outgoing.size } else { outgoing.size - liars[period - 1] }
-      if not is_over_two_thirds(signers, outgoing.size) { story.is_stalled = true }
-      if not story.is_stalled { story.chain.push((period, roster)) }
+      is_certified = is_over_two_thirds(signers, outgoing.size) or rescued_in.has(period)
+      if story.stalled_in is none and not is_certified { story.stalled_in = period }
+      if story.stalled_in is none { story.chain.push((period, roster)) }
     }
 
     honest = roster.size - liars[period]
@@ -109,10 +175,14 @@ fn story_of(run: Simulation, committee: Size, rosters: [Roster]) -> Story {
       story.compromised_in = period
     }
 
-    is_captured = tactic != :stall and is_over_two_thirds(liars[period], roster.size)
-    fate: Fate = if is_captured and not story.is_stalled {
+    // Usurpers go on signing in the name of the term that they made up, even after a rescue.
+    term_start = story.chain[story.chain.size - 1].0
+    is_captured = tactic != :stall
+      and is_over_two_thirds(liars[period], roster.size)
+      and (story.usurped_in else term_start) == term_start
+    fate: Fate = if is_captured and story.stalled_in is none {
       :forged
-    } else if is_over_two_thirds(honest, roster.size) and not story.is_stalled {
+    } else if is_over_two_thirds(honest, roster.size) and story.stalled_in is none {
       :genuine
     } else {
       :undecided
@@ -149,5 +219,22 @@ pub fn small_scenario(seed: u64, rule: Rule, tactic: Tactic) -> Scenario {
       loss: [0, 10, 60][rng.below(3)],
     },
     seed,
+  }
+}
+
+// The same, with rescues. It has enough committees, colluders and joins for them to be common.
+pub fn rescue_scenario(seed: u64, rule: Rule, tactic: Tactic) -> Scenario {
+  var rng = random.stream(seed, 4), scenario = small_scenario(seed, rule, tactic)
+  scenario.rescue_after = rng.between(1, 3)
+  if rng.below(4) == 0 { return scenario }
+  committees = rng.between(2, 4)
+  founders = committees * rng.between(1, 5)
+  Scenario {
+    ..scenario,
+    layout: Layout { ..scenario.layout, committees },
+    founders,
+    colluders: max(1, founders / rng.between(2, 5)),
+    rejoins: u32(rng.below(10)),
+    newcomers: u32(rng.below(10)),
   }
 }

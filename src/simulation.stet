@@ -1,18 +1,20 @@
 // Drives the nodes over the network. The simulator plays the world: it draws the shared randomness,
-// announces the joins and reports the games. It never waits for the nodes, so the handovers and
-// votes of several periods can be under way at once.
+// announces the joins, reports the games and calls for rescues. It never waits for the nodes, so
+// the handovers and votes of several periods can be under way at once.
 import random
 import ./archive { Archive }
 import ./circle { Circle, Committee, Divisions, Join, Layout, Period, ServerId }
 import ./coalition { Coalition, Tactic }
+import ./lookout { Lookout, Patience }
 import ./memory { honest_server_sends_only_truth }
-import ./messages { Letter }
+import ./messages { Letter, publish_call }
 import ./network { Conditions, Network, Time }
+import ./register { register_is_true }
 import ./server { Server }
 import ./shares { Share, Watch }
 import ./signing { Key }
-import ./statements { Game, Outcome, Played }
-import ./truth { Truth, is_compromised }
+import ./statements { Call, Game, Outcome, Played }
+import ./truth { Truth, is_compromised, is_part_of, is_true_call }
 
 pub data Scenario {
   layout: Layout,
@@ -24,6 +26,7 @@ pub data Scenario {
   games_per_period: u32,
   period_length: u32,  // in milliseconds
   conditions: Conditions,
+  rescue_after: Patience? = none,
   seed: u64,
 } where layout.committees <= founders, colluders <= founders, colluders > 0 or rejoins == 0
 
@@ -38,11 +41,13 @@ pub type Simulation {
   pub readonly joins: List<Join> = [],
   pub readonly circle: Circle,  // what those joins have made of the founding
   pub readonly played: List<Played> = [],
+  pub readonly calls: List<Call> = [],
   pub readonly archive: Archive,
   pub readonly network: Network<Letter>,
   pub readonly watches: List<Watch>,  // by committee
   pub readonly coalition: Coalition,
   honest: List<Server>,  // in the order of their ids, which follow the colluders'
+  lookout: Lookout?,
   // Each has its own stream, so that changing the games or the network doesn't change the joins.
   beacon: random.Rng,
   players: random.Rng,
@@ -50,7 +55,7 @@ pub type Simulation {
 }
   // `truth` is this run's own history.
   claim @truth.colluders == @scenario.colluders and @coalition.size() == @scenario.colluders
-  claim @truth.joins == @joins and @truth.played == @played
+  claim @truth.joins == @joins and @truth.played == @played and @truth.calls == @calls
   claim every index, played in @played {
     played.game.number == index + 1 and played.game.committee < @scenario.layout.committees
   }
@@ -73,6 +78,12 @@ pub type Simulation {
       @truth.circles.get(period) is some(circle)
         and is_share_of(share, circle, committee, @scenario.colluders)
     }
+  }
+
+  // Only real handovers are called, and only on real terms.
+  claim every call in @calls { is_true_call(@truth.circles, call) }
+  claim if @lookout is some(lookout) {
+    lookout.register.joins == @joins and lookout.register.circles.get(0) == @founding
   }
 
   // The nodes began from the true circle, and nothing false has been sent except by colluders.
@@ -153,6 +164,7 @@ fn Simulation.new(scenario: Scenario) -> Simulation {
       List.filled_by(scenario.colluders, id => Key.issue(id)),
     ),
     honest,
+    lookout: scenario.rescue_after.map(patience => Lookout.new(patience, circle)),
     beacon,
     players: random.stream(scenario.seed, 1),
     truth: proof_only(Truth.new(scenario.colluders, circle)),
@@ -202,12 +214,22 @@ fn Simulation.begin_period(edit self, joiner: ServerId) {
     }
   }
 
+  if edit @lookout is some(lookout) {
+    for call in lookout.make_calls(join, @archive.ledgers) {
+      publish_call(call, edit outbox)
+      @calls.push(call)
+    }
+  }
+
   @joins.push(join)
-  @truth = proof_only(
-    Truth { ..@truth, circles: @truth.circles.with_entry(next.period, next), joins: @joins }
-  )
+  spec circles = @truth.circles.with_entry(next.period, next)
+  @truth = proof_only(Truth { ..@truth, circles, joins: @joins, calls: @calls })
   @circle = next
   prove @truth.extends(old @truth)
+  prove if @lookout is some(lookout) { is_part_of(lookout.register.circles, @truth.circles) } by {
+    if @lookout is some(lookout) { register_is_true(lookout.register, @truth) }
+  }
+
   @send_all(outbox)
 }
 

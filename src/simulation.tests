@@ -1,6 +1,6 @@
 // Compares whole runs with the plain model in model.tests.
 import ./circle { Rule }
-import ./model { Story, small_scenario }
+import ./model { Story, rescue_scenario, small_scenario }
 
 fn check_committee(run: Simulation, committee: Size, story: Story) {
   for played in run.played.filter(each_played => each_played.game.committee == committee) {
@@ -18,6 +18,11 @@ fn check_committee(run: Simulation, committee: Size, story: Story) {
 
   terms = run.archive.ledgers[committee].terms
   expect terms.map(term => (term.start, term.members.value)) == story.chain
+  for due_in in story.rescued_in {
+    at = run.archive.ledgers[committee].find_term(due_in)
+    expect run.archive.ledgers[committee].handovers[at - 1] is :rescued(_)
+  }
+
   expect run.coalition.usurped.get(committee) == story.usurped_in
   watch = run.watches[committee]
   expect watch.worst_in == story.worst_in
@@ -79,6 +84,46 @@ test "a run agrees with the model" (seed: u64, rule: Rule, tactic: Tactic) {
   check_against_model(small_scenario(seed, rule, tactic))
 }
 
+test "a run with rescues agrees with the model" (seed: u64, rule: Rule, tactic: Tactic) {
+  check_against_model(rescue_scenario(seed, rule, tactic))
+}
+
+test "the calls agree with the model, on the quickest and the slowest networks" (
+  seed: u64,
+  rule: Rule,
+  tactic: Tactic,
+  do_all_arrive: Bool,
+) {
+  scenario = Scenario {
+    ..rescue_scenario(seed, rule, tactic),
+    period_length: if do_all_arrive { 1_000_000 } else { 0 },
+  }
+
+  simulation = run(scenario)
+  patience = scenario.rescue_after else panic("the scenario has rescues")
+  expect model.pleas_of(simulation) == model.expected_pleas(simulation, patience, do_all_arrive)
+}
+
+test "rescues cost no game its true result, and change no join or compromise" (
+  seed: u64,
+  rule: Rule,
+  tactic: Tactic,
+  delay: u8,
+  period_length: u8,
+) {
+  var scenario = Scenario { ..rescue_scenario(seed, rule, tactic), period_length }
+  scenario.conditions.max_delay = u32(delay) + 1
+  (rescued, plain) = (run(scenario), run(Scenario { ..scenario, rescue_after: none }))
+  expect plain.calls.is_empty() and rescued.joins == plain.joins and rescued.played == plain.played
+  for Played { game, outcome } in plain.played {
+    if plain.archive.outcome_of(game) == outcome {
+      expect rescued.archive.outcome_of(game) == outcome
+    }
+
+    expect rescued.compromised_in(game.committee) == plain.compromised_in(game.committee)
+  }
+}
+
 test "committees of one, which a rejoin can leave empty" {
   check_against_model(Scenario {
     ..small_scenario(u64(each(0..5)), :cuckoo, each(Tactic.all)),
@@ -87,6 +132,7 @@ test "committees of one, which a rejoin can leave empty" {
     colluders: each(1, 4),
     rejoins: 10,
     games_per_period: 4,
+    rescue_after: each(none, 1),
   })
 }
 
