@@ -3,9 +3,9 @@ import ./certificate { Certificate }
 import ./circle { Circle, Join, Term }
 import ./signing { Tally }
 import ./simulation { Simulation }
-import ./statements { Played }
+import ./statements { Call, Played }
 
-// A line for each join and each game, in order.
+// A line for each join, call and game, in order.
 pub fn log(run: Simulation) -> Text {
   var text = "period 0: the founding\n", circle = run.founding
   for period in 0..=run.joins.size {
@@ -15,6 +15,7 @@ pub fn log(run: Simulation) -> Text {
       circle = next
     }
 
+    for call in run.calls_in(period) { text.add("  {describe_call(call)}\n") }
     for played in run.played_in(period) { text.add("  {describe_game(run, played)}\n") }
   }
 
@@ -34,6 +35,12 @@ fn describe_join(run: Simulation, join: Join, before: Circle, after: Circle) -> 
 
   "{who} {join.server} lands in committee {after.committee_of(join.server)} "
     + "and displaces {displaced}; handovers due: {listed(changed)}"
+}
+
+fn describe_call(call: Call) -> Text {
+  successor = call.handover.successor
+  "committee {successor.committee} lacks its handover of period {successor.start}, "
+    + "and calls on committee {call.stand_in.committee}"
 }
 
 fn describe_game(run: Simulation, played: Played) -> Text {

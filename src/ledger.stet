@@ -63,6 +63,10 @@ pub fn Ledger.new(take founders: Term) -> Ledger {
 
 pub fn Ledger.latest_term(self) -> read Term { @terms[@terms.size - 1] }
 
+pub fn Ledger.rescue_count(self) -> Size {
+  @handovers.count(certificate => certificate is :rescued(_))
+}
+
 // The position in `terms` of the term that serves in `period`, as far as this ledger knows. It's
 // also the number of handovers that lead to that term.
 pub fn Ledger.find_term(self, period: Period) -> Size {

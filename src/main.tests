@@ -1,6 +1,6 @@
 // These tests run the real main on a simulated machine.
 import server/scenarios { CommandResult, run_command }
-import ./model { Fate, Story, small_scenario }
+import ./model { Fate, Story, rescue_scenario, small_scenario }
 import ./simulation { Simulation }
 import ./statements { Played }
 
@@ -160,18 +160,20 @@ fn arguments_for(scenario: Scenario) -> Text {
     + "--games {scenario.games_per_period} --period {scenario.period_length} "
     + "--delay {scenario.conditions.max_delay} --loss {scenario.conditions.loss} "
     + "--seed {scenario.seed}"
+    + (scenario.rescue_after.map(patience => " --rescue {patience}") else "")
 }
 
 fn count_of(story: Story, fate: Fate) -> Int { story.fates.count((_, met) => met == fate) }
 
 // A committee's row of the report, with one space between its words.
-fn expected_row(committee: Size, story: Story) -> Text {
+fn expected_row(committee: Size, story: Story, rescued: Size?) -> Text {
   liars = story.liars[story.worst_in]
   members = story.rosters[story.worst_in].size
   var tenths = 0
   while liars > 0 and (tenths + 1) * members <= 1000 * liars { tenths += 1 }
 
   var row = "{committee} {story.rosters[story.rosters.size - 1].size} {story.chain.size - 1} "
+  if rescued is some(count) { row.add("{count} ") }
   row.add("{liars}/{members} = {(F64(tenths) / 10.0).to_fixed(1)}% {story.worst_in} ")
   for fate in Fate.all { row.add("{count_of(story, fate)} ") }
   if story.compromised_in is some(period) {
@@ -193,11 +195,18 @@ fn check_report(scenario: Scenario) {
   result = run_command(arguments_for(scenario))
   expect result.exit_code == 0 and result.stderr == ""
   lines = result.stdout.lines().map(line => line.words().list().join(" "))
-  expect lines.size == 4 + stories.size + 4
+  has_rescues = scenario.rescue_after is not none
+  expect lines.size == 4 + stories.size + 4 + Int(has_rescues)
+
+  // A stand-in may also outrun outgoing members who are only slow, which the model can't foresee.
+  rescued = run.archive.ledgers.map(ledger => {
+    Size(ledger.handovers.filter(certificate => certificate is not :handed_over(_)).size)
+  })
 
   for committee, story in stories {
     row = lines[4 + committee]
-    expect row == expected_row(committee, story)
+    expect row
+      == expected_row(committee, story, if has_rescues { rescued[committee] } else { none })
 
     // The harm that must never happen: a committee is called sound, though it lost a game's result.
     if row.contains("sound") { expect row.ends_with(" 0 0 sound") }
@@ -206,17 +215,30 @@ fn check_report(scenario: Scenario) {
   compromised = stories.count(story => story.compromised_in is not none)
   totals = Fate.all.map(fate => stories.sum(story => count_of(story, fate)))
   traffic = run.network.traffic
-  expect lines.last_items(3) == [
+  var expected: List<Text> = [
     "compromised: {compromised} of {stories.size.with_noun("committee", "committees")}",
     "results: {totals[0]} true, {totals[1]} forged, {totals[2]} undecided",
     "network: {traffic.sent} sent, {traffic.lost} lost, {traffic.repeated} repeated, "
       + "in {run.network.now} ms",
   ]
+  if has_rescues {
+    expected.insert(2, "rescues: {run.calls.size} called, {rescued.sum()} accepted")
+  }
+
+  expect lines.last_items(expected.size) == expected
 }
 
 test "the printed report agrees with the model" (seed: u64, rule: Rule, tactic: Tactic)
     with scenarios {
   with_tool(() => check_report(small_scenario(seed, rule, tactic)))
+}
+
+test "the printed report of a run with rescues agrees with the model" (
+  seed: u64,
+  rule: Rule,
+  tactic: Tactic,
+) with scenarios {
+  with_tool(() => check_report(rescue_scenario(seed, rule, tactic)))
 }
 
 // Committee 1 begins with 2 colluders of 8, and gains one more in period 2.
@@ -279,6 +301,34 @@ test "the log agrees with the model" (seed: u64, rule: Rule, tactic: Tactic) wit
     for played in run.played {
       check_game_line(lines[played.game.number + played.game.period].trim(), played, stories)
     }
+  })
+}
+
+test "the log lists each call right after its join, and is otherwise the same" (
+  seed: u64,
+  tactic: Tactic,
+) with scenarios {
+  scenario = Scenario { ..rescue_scenario(seed, :cuckoo, tactic), games_per_period: 1 }
+  run = simulation.run(scenario)
+  stories = model.stories(run)
+  with_tool(() => {
+    output = run_command("{arguments_for(scenario)} --log").stdout
+    lines = output.cut_text("\n\n").0.lines()
+    var at = 2
+    for period in 1..=run.joins.size {
+      expect lines[at] == expected_join_line(run, stories, period)
+      for plea in model.pleas_of(run).filter(made => made.period == period) {
+        at += 1
+        expect lines[at]
+          == "  committee {plea.committee} lacks its handover of period {plea.due_in}, "
+            + "and calls on committee {plea.stand_in}"
+      }
+
+      check_game_line(lines[at + 1].trim(), run.played[period], stories)
+      at += 2
+    }
+
+    expect lines.size == at
   })
 }
 

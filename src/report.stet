@@ -45,16 +45,20 @@ fn heading(scenario: Scenario) -> Text {
 }
 
 fn committee_table(run: Simulation) -> Text {
-  titles: List<Text> = ["committee", "size", "handovers", "worst share", "in period"]
+  has_rescues = run.scenario.rescue_after is not none
+  var titles: List<Text> = ["committee", "size", "handovers"]
+  if has_rescues { titles.push("rescued") }
+  titles.append(["worst share", "in period"])
   var rows: List<List<Text>> = [titles + Fate.all.map(fate => "{fate.label}") + ["status"]]
   for committee, watch in run.watches {
-    figures: List<Text> = [
+    ledger = run.archive.ledgers[committee]
+    var figures: List<Text> = [
       "{committee}",
       "{run.circle.members(committee).size}",
-      "{run.archive.ledgers[committee].handovers.size}",
-      describe(watch.worst),
-      "{watch.worst_in}",
+      "{ledger.handovers.size}",
     ]
+    if has_rescues { figures.push("{ledger.rescue_count()}") }
+    figures.append([describe(watch.worst), "{watch.worst_in}"])
     games = run.played.filter(played => played.game.committee == committee)
     counts = Fate.all.map(fate => "{games.count(played => fate_of(run, played) == fate)}")
     rows.push(figures + counts + [status(run, committee)])
@@ -117,6 +121,13 @@ fn totals(run: Simulation) -> Text {
   traffic = run.network.traffic
   "compromised: {compromised} of {run.watches.size.with_noun("committee", "committees")}\n"
     + "results: {results.join(", ")}\n"
+    + rescue_line(run)
     + "network: {traffic.sent} sent, {traffic.lost} lost, {traffic.repeated} repeated, "
     + "in {run.network.now} ms\n"
+}
+
+fn rescue_line(run: Simulation) -> Text {
+  if run.scenario.rescue_after is none { return "" }
+  accepted = run.archive.ledgers.sum(ledger => ledger.rescue_count())
+  "rescues: {run.calls.size} called, {accepted} accepted\n"
 }

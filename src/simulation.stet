@@ -144,6 +144,11 @@ pub fn Simulation.played_in(self, period: Period) -> [Played] {
   @played[period * @scenario.games_per_period..(period + 1) * @scenario.games_per_period]
 }
 
+pub fn Simulation.calls_in(self, period: Period) -> [Call] {
+  first = @calls.partition_point(call => call.period < period)
+  @calls[first..@calls.partition_point(call => call.period <= period)]
+}
+
 fn Simulation.new(scenario: Scenario) -> Simulation {
   var beacon = random.stream(scenario.seed, 0)
   circle = Circle.found(scenario.layout, scenario.founders, edit beacon)
