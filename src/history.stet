@@ -1,9 +1,10 @@
 // Words the details of a simulation: what happened in each period, and the evidence for one game.
 import ./certificate { Certificate }
-import ./circle { Circle, Join, Term }
+import ./circle { Circle, Committee, Join, Period, Term }
+import ./ledger { Ledger }
 import ./signing { Tally }
 import ./simulation { Simulation }
-import ./statements { Call, Played }
+import ./statements { Call, Game, Played }
 
 // A line for each join, call and game, in order.
 pub fn log(run: Simulation) -> Text {
@@ -54,22 +55,53 @@ fn describe_game(run: Simulation, played: Played) -> Text {
 }
 
 // Follows the archive's certificates from the founders to the term that serves in the game's
-// period.
+// period. Before that come the other committees' chains on which it rests.
 pub fn trace(run: Simulation, played: Played) -> Text {
   game = played.game
-  ledger = run.archive.ledgers[game.committee]
-  var text =
-    "period 0: committee {game.committee} is founded by {listed(ledger.terms[0].members)}\n"
-  for at, certificate in ledger.handovers[..ledger.find_term(game.period)] {
+  ledgers = run.archive.ledgers
+  ledger = ledgers[game.committee]
+  var text = ""
+  for committee, relied_on in last_terms_relied_on(ledgers, game) {
+    if relied_on is some(last) and committee != game.committee {
+      text.add(describe_chain(ledgers[committee], last))
+    }
+  }
+
+  text.add(describe_chain(ledger, ledger.find_term(game.period)))
+  text.add("period {game.period}: {describe_game(run, played)}\n")
+  if ledger.results.get(game) is some(certificate) {
+    text.add("endorsers: {listed(certificate.signers.sorted())}\n")
+  }
+
+  text
+}
+
+// For each chain that the game rests on, directly or through rescues, the position of the last term
+// that it needs.
+fn last_terms_relied_on(ledgers: [Ledger], game: Game) -> List<Size?> {
+  var lasts: List<Size?> = List.filled(ledgers.size, none)
+  var needed: List<(Committee, Period)> = [(game.committee, game.period)]
+  while needed.pop() is some((committee, period)) {
+    seen = lasts[committee] else 0
+    last = max(seen, ledgers[committee].find_term(period))
+    lasts[committee] = last
+    for certificate in ledgers[committee].handovers[seen..last] {
+      if certificate is :rescued(tally) { needed.push((tally.term.committee, tally.term.start)) }
+    }
+  }
+
+  lasts
+}
+
+// From the founders to the term at position `last`.
+fn describe_chain(ledger: Ledger, last: Size) -> Text {
+  founders = ledger.terms[0]
+  var text = "period 0: committee {founders.committee} is founded by {listed(founders.members)}\n"
+  for at, certificate in ledger.handovers[..last] {
     outgoing = ledger.terms[at]
     successor = ledger.terms[at + 1]
     text.add("period {successor.start}: {describe_certificate(certificate)}; ")
     text.add("in: {only_in(successor, outgoing)}; out: {only_in(outgoing, successor)}\n")
-  }
-
-  text.add("period {game.period}: {describe_game(run, played)}\n")
-  if ledger.results.get(game) is some(certificate) {
-    text.add("endorsers: {listed(certificate.signers.sorted())}\n")
   }
 
   text

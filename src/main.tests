@@ -2,7 +2,7 @@
 import server/scenarios { CommandResult, run_command }
 import ./model { Fate, Story, rescue_scenario, small_scenario }
 import ./simulation { Simulation }
-import ./statements { Played }
+import ./statements { Call, Played }
 
 fn with_tool(scene: fn()) { scenarios.run(main, autostart: false, scene) }
 
@@ -370,6 +370,76 @@ test "a trace leads from the founders to a quorum of the game's committee" (
       expect model.is_over_two_thirds(endorsers.size, members.size)
       expect game_line.ends_with(", by {endorsers.size} of {members.size}")
     }
+  })
+}
+
+// Which certificate the archive kept is a matter of timing, so that's taken from the run.
+fn accepted_call(run: Simulation, committee: Size, due_in: Size) -> Call? {
+  run.archive.ledgers[committee].handovers
+    .filter_map(certificate => {
+      if certificate is :rescued(tally) { tally.statement } else { none }
+    })
+    .first_where(call => call.handover.successor.start == due_in)
+}
+
+// The lines of the committee's chain, as far as the term that serves in `period`.
+fn expected_chain(run: Simulation, stories: [Story], committee: Size, period: Size) -> List<Text> {
+  chain = stories[committee].chain.filter(((start, _)) => start <= period)
+  var lines: List<Text> = ["period 0: committee {committee} is founded by {spaced(chain[0].1)}"]
+  for at in 1..chain.size {
+    (outgoing, (start, incoming)) = (chain[at - 1].1, chain[at])
+    how = if accepted_call(run, committee, start) is some(call) {
+      "rescued in period {call.period} by committee {call.stand_in.committee}, "
+        + "by {quorum_of(stories[call.stand_in.committee].rosters[call.period])}"
+    } else {
+      "handed over by {quorum_of(outgoing)}"
+    }
+
+    joined = spaced(incoming.filter(id => not outgoing.has(id)))
+    left = spaced(outgoing.filter(id => not incoming.has(id)))
+    lines.push("period {start}: {how}; in: {joined}; out: {left}")
+  }
+
+  lines
+}
+
+// Each committee and period that this one's term rests on.
+fn supports(run: Simulation, committee: Size, period: Size) -> List<(Size, Size)> {
+  var found: List<(Size, Size)> = [(committee, period)]
+  for due_in in 1..=period {
+    if accepted_call(run, committee, due_in) is some(call) {
+      for support in supports(run, call.stand_in.committee, call.period) {
+        found.push_unique(support)
+      }
+    }
+  }
+
+  found
+}
+
+test "a trace shows each chain that a rescue rests on once, as far as it's relied on" (
+  seed: u64,
+  tactic: Tactic,
+  choice: u8,
+) with scenarios {
+  scenario = Scenario { ..rescue_scenario(seed, :cuckoo, tactic), games_per_period: 2 }
+  run = simulation.run(scenario)
+  stories = model.stories(run)
+  played = run.played[run.played.size - 1 - Int(choice) % min(run.played.size, 8)]
+  game = played.game
+  needed = supports(run, game.committee, game.period)
+  var expected = List<Text>()
+  for committee in 0..stories.size {
+    last =
+      needed.filter(((id, _)) => id == committee).map(((_, period)) => period).max() else continue
+    if committee != game.committee { expected += expected_chain(run, stories, committee, last) }
+  }
+
+  expected += expected_chain(run, stories, game.committee, game.period)
+  with_tool(() => {
+    lines = run_command("{arguments_for(scenario)} --trace {game.number}").stdout.lines()
+    expect lines[..expected.size].join("\n") == expected.join("\n")
+    check_game_line(lines[expected.size].trim_prefix("period {game.period}: "), played, stories)
   })
 }
 
