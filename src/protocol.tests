@@ -1,16 +1,19 @@
-// Replays the joins and games of whole runs on fresh nodes, with a worse network and worse
+// Replays the joins, games and calls of whole runs on fresh nodes, with a worse network and worse
 // colluders than the simulator has. Any letter may come next, and colluders sign whatever they
 // like. Each signature of an honest server is checked as it's sent, against what that server had
 // been given.
 import random
 import ./archive { Archive }
 import ./circle { Committee, Layout, Period, Rule, ServerId, Term }
-import ./messages { ArchiveMessage, Letter, ServerMessage, publish_handover }
-import ./model { Story, is_over_two_thirds, small_scenario }
+import ./helpers
+import ./messages {
+  ArchiveMessage, Letter, ServerMessage, publish_call, publish_handover, publish_rescue,
+}
+import ./model { Story, is_over_two_thirds, rescue_scenario, small_scenario }
 import ./server { Server }
 import ./signing { Key }
 import ./simulation { Scenario, Simulation }
-import ./statements { Handover, Outcome, Played, Verdict }
+import ./statements { Call, Handover, Outcome, Played, Verdict }
 
 // The term that really serves in `period`, whether or not it was ever certified.
 fn true_term(stories: [Story], committee: Committee, period: Period) -> Term {
@@ -37,22 +40,36 @@ type Referee {
   played: List<Played>,
   // Whose signatures on each handover a server has been given.
   given: Map<(ServerId, Handover), Set<ServerId>> = Map(),
+  // The calls that each server has been given, and whose signatures on each.
+  calls: Map<ServerId, Set<Call>> = Map(),
+  given_on_calls: Map<(ServerId, Call), Set<ServerId>> = Map(),
   signed: List<Letter> = [],
 }
 
 fn Referee.note_delivery(edit self, server: ServerId, message: ServerMessage) {
   if message is :handover(signature) {
     @given.get_or_insert((server, signature.statement), Set()).add(signature.signer)
+  } else if message is :rescue(signature) {
+    @given_on_calls.get_or_insert((server, signature.statement), Set()).add(signature.signer)
+  } else if message is :call(call) {
+    @calls.get_or_insert(server, Set()).add(call)
   }
 }
 
-// The server is in the term, and has been given the certificate of the handover to it.
+// The server has been given a certificate of the handover to the term, of either kind.
+fn Referee.has_mandate(self, server: ServerId, term: Term) -> Bool {
+  if term.start == 0 { return true }
+  handover = true_handover(@stories, term)
+  outgoing = true_term(@stories, term.committee, term.start - 1)
+  if has_quorum(outgoing, @given.get((server, handover))) { return true }
+  @calls.get(server) is some(calls) and calls.any(call => {
+    call.handover.value == handover
+      and has_quorum(call.stand_in, @given_on_calls.get((server, call)))
+  })
+}
+
 fn Referee.check_mandate(self, server: ServerId, term: Term) {
-  expect term.members.has(server)
-  if term.start == 0 { return }
-  signers = @given.get((server, true_handover(@stories, term))) else Set<ServerId>()
-  outgoing = true_term(@stories, term.committee, term.start - 1).members
-  expect is_over_two_thirds(outgoing.count(member => signers.has(member)), outgoing.size)
+  expect term.members.has(server) and @has_mandate(server, term)
 }
 
 fn Referee.check_letter(edit self, server: ServerId, letter: Letter) {
@@ -71,8 +88,12 @@ fn Referee.check_letter(edit self, server: ServerId, letter: Letter) {
       expect @played.has(Played { game, outcome }) and term_start == term.start
       @check_mandate(server, term)
     }
-    :to_server(_, :rescue(_)) | :to_archive(:rescue(_)) => panic("nothing was called")
-    :to_server(_, :call(_)) | :to_archive(:call(_)) => panic("a server posed as the world")
+    :to_server(_, :rescue(signature)) | :to_archive(:rescue(signature)) => {
+      call = signature.statement
+      expect signature.signer == server and @calls[server].has(call)
+      @check_mandate(server, true_term(@stories, call.stand_in.committee, call.period))
+    }
+    :to_server(_, :call(_)) | :to_archive(:call(_)) => panic("a server made a call")
     :to_server(_, :join(_)) | :to_archive(:join(_)) | :to_server(_, :report(_, _)) => {
       panic("a server posed as the world")
     }
@@ -177,6 +198,54 @@ fn cooperation(run: Simulation, stories: [Story], edit rng: random.Rng) -> List<
   letters
 }
 
+// Calls for real handovers, on any other committee and with no regard to who's behind. They often
+// have two committees call on each other.
+fn reckless_calls(stories: [Story], edit rng: random.Rng) -> List<Call> {
+  var calls = List<Call>()
+  if stories.size == 1 { return calls }
+  for committee, story in stories {
+    for successor in true_terms(stories, committee)[1..] {
+      period = min(successor.start + rng.below(4), story.rosters.size - 1)
+      stand_in =
+        true_term(stories, (committee + rng.between(1, stories.size - 1)) % stories.size, period)
+      calls.push(helpers.call(period, true_handover(stories, successor), stand_in))
+    }
+  }
+
+  calls
+}
+
+fn call_letters(calls: [Call]) -> List<Letter> {
+  var letters = List<Letter>()
+  for call in calls { publish_call(call, edit letters) }
+  letters
+}
+
+// For each call, all the colluders may sign it, and they sign one that differs from it.
+fn false_rescues(run: Simulation, calls: [Call], edit rng: random.Rng) -> List<Letter> {
+  colluders = List.filled_by(run.scenario.colluders, id => ServerId(id))
+  var letters = List<Letter>()
+  for call in calls {
+    takeover = Term { ..call.handover.successor, members: Frozen.of(colluders) }
+    variants = [
+      Call { ..call, period: call.period + 1 },
+      Call {
+        ..call,
+        stand_in: Frozen.of(Term { ..call.stand_in.value, members: Frozen.of(colluders) }),
+      },
+      Call { ..call, stand_in: Frozen.of(run.founding.term(call.stand_in.committee)) },
+      Call { ..call, handover: Frozen.of(Handover { ..call.handover.value, successor: takeover }) },
+    ]
+    var chosen: List<Call> = [variants[rng.below(4)]]
+    if rng.below(2) == 0 { chosen.push(call) }
+    for statement in chosen {
+      for id in colluders { publish_rescue(Key.issue(id).sign(statement), edit letters) }
+    }
+  }
+
+  letters
+}
+
 fn honest_servers(run: Simulation) -> Map<ServerId, Server> {
   var servers = Map<ServerId, Server>(), circle = run.founding
   for id in run.scenario.colluders..circle.server_count() {
@@ -198,17 +267,29 @@ fn honest_servers(run: Simulation) -> Map<ServerId, Server> {
 data Ending {
   archive: Archive,
   handovers: Map<Handover, Set<ServerId>> = Map(),
+  rescues: Map<Call, Set<ServerId>> = Map(),
   verdicts: Map<Verdict, Set<ServerId>> = Map(),
 }
 
 fn Ending.deliver(edit self, message: ArchiveMessage) {
   if message is :handover(signed) {
     @handovers.get_or_insert(signed.statement, Set()).add(signed.signer)
+  } else if message is :rescue(signed) {
+    @rescues.get_or_insert(signed.statement, Set()).add(signed.signer)
   } else if message is :verdict(signed) {
     @verdicts.get_or_insert(signed.statement, Set()).add(signed.signer)
   }
 
   @archive.receive(message)
+
+  // At no moment does a rescue rest on a term that's missing from the stand-in's chain.
+  for ledger in @archive.ledgers {
+    for certificate in ledger.handovers {
+      if certificate is :rescued(tally) {
+        expect @archive.ledgers[tally.term.committee].terms.has(tally.term)
+      }
+    }
+  }
 }
 
 fn has_quorum(term: Term, signers: read Set<ServerId>?) -> Bool {
@@ -216,12 +297,12 @@ fn has_quorum(term: Term, signers: read Set<ServerId>?) -> Bool {
     and is_over_two_thirds(term.members.count(member => ids.has(member)), term.members.size)
 }
 
-// Delivers the announcements, the colluders' letters and all that they lead to, in a random order.
-fn replay(run: Simulation, stories: [Story], lies: [Letter], edit rng: random.Rng) -> Ending {
+// Delivers the announcements, the other letters and all that they lead to, in a random order.
+fn replay(run: Simulation, stories: [Story], others: [Letter], edit rng: random.Rng) -> Ending {
   var servers = honest_servers(run)
   var ending = Ending { archive: Archive.new(run.founding) }
   var referee = Referee { stories, played: run.played }
-  var pending = announcements(run) + lies
+  var pending = announcements(run) + others
   while not pending.is_empty() {
     letter = pending.swap_remove(rng.below(pending.size))
     if rng.below(10) == 0 { pending.push(letter) }
@@ -233,6 +314,15 @@ fn replay(run: Simulation, stories: [Story], lies: [Letter], edit rng: random.Rn
         server.receive(message, edit outbox)
         for sent in outbox { referee.check_letter(id, sent) }
         pending.append(outbox)
+      }
+    }
+  }
+
+  // Each honest member of a stand-in has signed the call, if it ever could.
+  for server, calls in referee.calls {
+    for call in calls {
+      if call.stand_in.members.has(server) and referee.has_mandate(server, call.stand_in) {
+        expect ending.rescues[call].has(server)
       }
     }
   }
@@ -281,7 +371,11 @@ test "however many collude, the archive accepts just what the real members signe
     expect ledger.terms == terms[..size]
   }
 
-  // A game is decided if the chain has reached its real term, and that term endorsed an outcome.
+  check_results(run, stories, ending)
+}
+
+// A game is decided if the chain has reached its real term, and that term endorsed an outcome.
+fn check_results(run: Simulation, stories: [Story], ending: Ending) {
   for Played { game, .. } in run.played {
     term = true_term(stories, game.committee, game.period)
     endorsed = Outcome.all.filter(outcome => {
@@ -294,6 +388,66 @@ test "however many collude, the archive accepts just what the real members signe
     } else {
       expect endorsed.is_empty()
     }
+  }
+}
+
+// The chains grow from the founders one handover at a time, so no rescue can rest on itself.
+fn expected_chains(stories: [Story], calls: [Call], ending: Ending) -> List<List<Term>> {
+  var chains: List<List<Term>> =
+    List.filled_by(stories.size, committee => [true_term(stories, committee, 0)])
+  var has_grown = true
+  while has_grown {
+    has_grown = false
+    for committee in 0..stories.size {
+      terms = true_terms(stories, committee)
+      size = chains[committee].size
+      if size == terms.size { continue }
+      handover = true_handover(stories, terms[size])
+      is_rescued = calls.any(call => {
+        stand_in = true_term(stories, call.stand_in.committee, call.period)
+        call.handover.value == handover
+          and chains[stand_in.committee].has(stand_in)
+          and has_quorum(stand_in, ending.rescues.get(call))
+      })
+
+      if is_rescued or has_quorum(terms[size - 1], ending.handovers.get(handover)) {
+        chains[committee].push(terms[size])
+        has_grown = true
+      }
+    }
+  }
+
+  chains
+}
+
+test "however many collude, the archive accepts just the rescues that were called and have a basis" (
+  seed: u64,
+  rule: Rule,
+) {
+  var rng = random.stream(seed, 3), scenario = rescue_scenario(seed, rule, :stall)
+  scenario.colluders = rng.between(1, scenario.founders)
+  run = simulation.run(scenario)
+  stories = model.stories(run)
+  calls = run.calls + reckless_calls(stories, edit rng)
+  var lies = mischief(run, stories, edit rng) + false_rescues(run, calls, edit rng)
+  if rng.below(2) == 0 { lies += cooperation(run, stories, edit rng) }
+  ending = replay(run, stories, call_letters(calls) + lies, edit rng)
+
+  expect ending.archive.ledgers.map(ledger => copy ledger.terms)
+    == expected_chains(stories, calls, ending)
+  check_results(run, stories, ending)
+}
+
+test "in any order, no calls cost a game its true result" (seed: u64, rule: Rule) {
+  var rng = random.stream(seed, 3)
+  run = simulation.run(rescue_scenario(seed, rule, :stall))
+  stories = model.stories(run)
+  calls = run.calls + reckless_calls(stories, edit rng)
+  lies = cooperation(run, stories, edit rng) + false_rescues(run, calls, edit rng)
+  plain = replay(run, stories, lies, edit rng).archive
+  alarmed = replay(run, stories, call_letters(calls) + lies, edit rng).archive
+  for Played { game, outcome } in run.played {
+    if plain.outcome_of(game) == outcome { expect alarmed.outcome_of(game) == outcome }
   }
 }
 
