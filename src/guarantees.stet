@@ -119,7 +119,7 @@ pub proof fn sound_committee_has_a_true_ledger(
     if game.period <= until { run.truth.confirms(certificate.statement) }
   }
 
-  prove every i in 0..ledger.terms.size { ledger.terms[i].committee == committee }
+  chains_are_real(run, committee)
   colluders_forge_nothing(
     ledger,
     until,

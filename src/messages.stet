@@ -31,6 +31,10 @@ pub spec fn Letter.signer(self) -> ServerId? {
   }
 }
 
+pub spec fn Letter.carries(self, call: Call) -> Bool {
+  self is :to_server(_, :call(carried)) | :to_archive(:call(carried)) and carried == call
+}
+
 // A signature on a handover goes to each incoming member, and to the archive.
 pub fn publish_handover(signature: Signature<Handover>, edit outbox: List<Letter>) {
   for member in signature.statement.successor.members {
@@ -51,6 +55,8 @@ pub fn publish_rescue(signature: Signature<Call>, edit outbox: List<Letter>) {
 
 // A call goes once to each server that it concerns, and to the archive.
 pub fn publish_call(call: Call, edit outbox: List<Letter>) {
+  claim every letter in outbox { (old outbox).has(letter) or letter.carries(call) }
+
   readers = Set.of(call.stand_in.members).union(Set.of(call.handover.successor.members))
   for reader in readers { outbox.push(:to_server(reader, :call(call))) }
   outbox.push(:to_archive(:call(call)))

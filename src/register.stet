@@ -25,9 +25,12 @@ pub type Register {
 // From the founding to `now`, each of the terms serves until the next one begins.
 spec fn are_terms_of(terms: [Term], committee: Committee, circles: Timeline, now: Period) -> Bool {
   terms.size > 0 and terms[0].start == 0 and every at, term in terms {
-    term.committee == committee and term.start <= now and every period in term.start..=now {
-      if at + 1 == terms.size or period < terms[at + 1].start { serves(circles, term, period) }
-    }
+    term.committee == committee
+      and term.start <= now
+      and (at == 0 or terms[at - 1].start < term.start)
+      and every period in term.start..=now {
+        if at + 1 == terms.size or period < terms[at + 1].start { serves(circles, term, period) }
+      }
   }
 }
 
@@ -98,10 +101,20 @@ pub fn Register.confirms_call(self, call: Call) -> Bool {
   require call.period <= @circle.period, call.handover.successor.start <= @circle.period
   claim result == is_true_call(@circles, call)
 
+  proof layout_lasts(self, call.period)
+  proof layout_lasts(self, call.handover.successor.start)
   call.handover.successor.committee < @circle.layout.committees
     and call.stand_in.committee < @circle.layout.committees
     and @confirms(call.handover)
     and @term_in(call.stand_in.committee, call.period) == call.stand_in.value
+}
+
+proof fn layout_lasts(register: Register, period: Period) {
+  require period <= register.circle.period
+  claim register.circles.get(period) is some(circle) and circle.layout == register.circle.layout
+  decreases register.circle.period - period
+
+  if period < register.circle.period { layout_lasts(register, period + 1) }
 }
 
 // A register that began from the true circle, and has followed only true joins, has only true

@@ -219,13 +219,13 @@ fn Simulation.begin_period(edit self, joiner: ServerId) {
     }
   }
 
-  if edit @lookout is some(lookout) {
-    for call in lookout.make_calls(join, @archive.ledgers) {
-      publish_call(call, edit outbox)
-      @calls.push(call)
-    }
+  calls = if edit @lookout is some(lookout) {
+    lookout.make_calls(join, @archive.ledgers)
+  } else {
+    []
   }
 
+  @calls.extend(calls)
   @joins.push(join)
   spec circles = @truth.circles.with_entry(next.period, next)
   @truth = proof_only(Truth { ..@truth, circles, joins: @joins, calls: @calls })
@@ -235,6 +235,15 @@ fn Simulation.begin_period(edit self, joiner: ServerId) {
     if @lookout is some(lookout) { register_is_true(lookout.register, @truth) }
   }
 
+  @send_all(outbox)
+  for call in calls { @send_call(call) }
+}
+
+fn Simulation.send_call(edit self, call: Call) {
+  proved require @calls.has(call)
+
+  var outbox = List<Letter>()
+  publish_call(call, edit outbox)
   @send_all(outbox)
 }
 
