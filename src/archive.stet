@@ -1,7 +1,7 @@
 // The node that keeps the community's results. It follows the joins to learn who really serves, and
 // gathers only their signatures, in whatever order they come. It offers each complete certificate
 // to the committee's ledger, which checks it against the chain.
-import ./certificate { Certificate }
+import ./certificate { Certificate, are_well_founded, is_backed_by, one_more_is_well_founded }
 import ./circle { Circle, Committee, Period }
 import ./ledger { Ledger, serves_in }
 import ./messages { ArchiveMessage }
@@ -25,6 +25,8 @@ pub type Archive {
   verdicts: Map<Verdict, Tally<Verdict>>,
   early: Map<Milestone, List<ArchiveMessage>>,
   pub readonly heard: ProofOnly<List<ArchiveMessage>>,  // every message that it has been given
+  // all the chains' certificates, oldest first
+  pub readonly accepted: ProofOnly<List<Certificate>>,
 }
   // Nobody is counted as a signer unless their signature on that very statement has arrived.
   claim every ledger in @ledgers {
@@ -78,6 +80,28 @@ pub type Archive {
     }
   }
 
+  // No certificate rests on itself, and each was signed by a term that's in its own chain.
+  claim are_well_founded(@accepted)
+  claim every committee, ledger in @ledgers {
+    every term in ledger.terms {
+      term.committee == committee and is_backed_by(@accepted, committee, term.start)
+    }
+  }
+
+  claim every ledger in @ledgers {
+    every certificate in ledger.handovers { @accepted.has(certificate) }
+  }
+
+  claim every certificate in @accepted {
+    @ledgers.get(certificate.handover().successor.committee) is some(own)
+      and own.handovers.has(certificate)
+  }
+
+  claim every certificate in @accepted {
+    @ledgers.get(certificate.term().committee) is some(signing)
+      and signing.terms.has(certificate.term())
+  }
+
 pub spec fn has_signatures(messages: [ArchiveMessage], certificate: Certificate) -> Bool {
   match certificate {
     :handed_over(tally) => has_handover_signatures(messages, tally)
@@ -128,6 +152,7 @@ pub fn Archive.new(founding: Circle) -> Archive {
     verdicts: Map(),
     early: Map(),
     heard: proof_only([]),
+    accepted: proof_only([]),
   }
 }
 
@@ -244,6 +269,8 @@ fn Archive.count_handover(edit self, signature: Signature<Handover>) -> Bool {
     @handovers.get_or_insert_by(committee, () => Tally.new(ledger.latest_term(), handover))
   tally.add(signature)
   if not ledger.add_handover(tally) { return false }
+  proof one_more_is_well_founded(@accepted, :handed_over(tally))
+  @accepted = proof_only(@accepted + [Certificate.handed_over(tally)])
   @drop_tallies(committee)
   true
 }
@@ -259,16 +286,16 @@ fn Archive.count_rescue(edit self, signature: Signature<Call>) -> Bool {
     return false
   }
 
-  // The stand-in's term has to be certified first, or two committees could vouch for each other.
   committee = call.handover.successor.committee
-  for (chain, start) in [
-    (committee, call.handover.outgoing_start),
-    (call.stand_in.committee, call.stand_in.start),
-  ] {
-    if start > @ledgers[chain].latest_term().start {
-      @put_off(:rescue(signature), until: :term(chain, start))
-      return false
-    }
+  if call.handover.outgoing_start > @ledgers[committee].latest_term().start {
+    @put_off(:rescue(signature), until: :term(committee, call.handover.outgoing_start))
+    return false
+  }
+
+  // The stand-in's term has to be certified first, or two committees could vouch for each other.
+  if not @ledgers[call.stand_in.committee].has_reached(call.stand_in) {
+    @put_off(:rescue(signature), until: :term(call.stand_in.committee, call.stand_in.start))
+    return false
   }
 
   edit ledger = @ledgers[committee]
@@ -278,6 +305,8 @@ fn Archive.count_rescue(edit self, signature: Signature<Call>) -> Bool {
   edit tally = tallies.get_or_insert_by(call, () => Tally.new(call.stand_in.value, call))
   tally.add(signature)
   if not ledger.add_rescue(tally) { return false }
+  proof one_more_is_well_founded(@accepted, :rescued(tally))
+  @accepted = proof_only(@accepted + [Certificate.rescued(tally)])
   @drop_tallies(committee)
   true
 }

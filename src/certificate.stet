@@ -1,5 +1,5 @@
 // The two ways in which a handover is certified.
-import ./circle { ServerId, Term }
+import ./circle { Committee, Period, ServerId, Term }
 import ./signing { Tally }
 import ./statements { Call, Handover }
 
@@ -27,4 +27,30 @@ pub spec fn Certificate.signers(self) -> [ServerId] {
     :handed_over(tally) => tally.signers
     :rescued(tally) => tally.signers
   }
+}
+
+// The committee's term that began in `start` is the founders', or one of these is for it.
+pub spec fn is_backed_by(certificates: [Certificate], committee: Committee, start: Period) -> Bool {
+  start == 0 or any certificate in certificates {
+    certificate.handover().successor.committee == committee
+      and certificate.handover().successor.start == start
+  }
+}
+
+// The term that it succeeds and the term that signed it were both certified by `earlier` ones.
+pub spec fn Certificate.rests_on(self, earlier: [Certificate]) -> Bool {
+  is_backed_by(earlier, @handover().successor.committee, @handover().outgoing_start)
+    and is_backed_by(earlier, @term().committee, @term().start)
+}
+
+// Each certificate rests only on those before it, so all lead back to founders, and none to itself.
+pub spec fn are_well_founded(certificates: [Certificate]) -> Bool {
+  every at, certificate in certificates { certificate.rests_on(certificates[..at]) }
+}
+
+pub proof fn one_more_is_well_founded(certificates: [Certificate], next: Certificate) {
+  require are_well_founded(certificates), next.rests_on(certificates)
+  claim are_well_founded(certificates + [next])
+
+  prove every at in 0..=certificates.size { (certificates + [next])[..at] == certificates[..at] }
 }

@@ -1,5 +1,6 @@
 // What the nodes achieve together, in any run and at any moment of it. None of this runs.
-import ./archive { has_handover_signatures, has_verdict_signatures }
+import ./archive { has_call_signatures, has_handover_signatures, has_verdict_signatures }
+import ./certificate { Certificate, are_well_founded }
 import ./circle { Committee, Period }
 import ./ledger { colluders_forge_nothing, quorum_has_an_honest_signer }
 import ./register { register_is_true }
@@ -53,6 +54,40 @@ pub proof fn chains_are_real(run: Simulation, committee: Committee) {
       and before.roster(committee) == ledger.terms[i].members.value
   } by {
     members_last_through_a_term(run, committee, certificate.handover().successor.start - 1)
+  }
+}
+
+// A rescue is of a handover that the simulator called. More than two thirds of the servers that the
+// joins put in another committee in the call's period signed that very call, nobody else is
+// counted, and that committee's own chain has their term.
+pub proof fn rescues_are_called_and_real(run: Simulation, committee: Committee) {
+  require committee < run.scenario.layout.committees
+  claim every certificate in run.archive.ledgers[committee].handovers {
+    if certificate is :rescued(tally) {
+      call = tally.statement
+      stand_in = call.stand_in.committee
+      run.calls.has(call)
+        and is_true_handover(run.truth.circles, call.handover.value)
+        and stand_in != committee
+        and has_call_signatures(run.archive.heard, tally)
+        and run.truth.circles.get(call.period) is some(circle)
+        and circle.has_term(call.stand_in.value)
+        and is_endorsed(circle.roster(stand_in), tally.signers)
+        and run.archive.ledgers[stand_in].terms.has(call.stand_in.value)
+        and every signer in tally.signers { circle.roster(stand_in).has(signer) }
+    }
+  }
+
+  archive_has_only_true_circles(run)
+}
+
+// The chains' certificates can be put in one order, in which each comes after those of the term
+// that it succeeds and of the term that signed it.
+pub proof fn no_rescue_rests_on_itself(run: Simulation) {
+  claim are_well_founded(run.archive.accepted)
+  claim every certificate: Certificate {
+    run.archive.accepted.has(certificate)
+      == any ledger in run.archive.ledgers { ledger.handovers.has(certificate) }
   }
 }
 

@@ -67,6 +67,12 @@ pub fn Ledger.rescue_count(self) -> Size {
   @handovers.count(certificate => certificate is :rescued(_))
 }
 
+pub fn Ledger.has_reached(self, term: Term) -> Bool {
+  claim if result { @terms.has(term) }
+
+  @terms[@find_term(term.start)] == term
+}
+
 // The position in `terms` of the term that serves in `period`, as far as this ledger knows. It's
 // also the number of handovers that lead to that term.
 pub fn Ledger.find_term(self, period: Period) -> Size {
@@ -86,6 +92,8 @@ fn Ledger.is_next(self, handover: Handover) -> Bool {
 // Extends the chain, if the certificate is the latest term's.
 pub fn Ledger.add_handover(edit self, certificate: Tally<Handover>) -> ignorable Bool {
   claim @terms == if result { old @terms + [certificate.statement.successor] } else { old @terms }
+  claim @handovers
+    == if result { old @handovers + [Certificate.handed_over(certificate)] } else { old @handovers }
   claim identical(@results, old @results)
 
   // Every valid certificate is accepted, and no other.
@@ -112,6 +120,8 @@ pub fn Ledger.add_handover(edit self, certificate: Tally<Handover>) -> ignorable
 pub fn Ledger.add_rescue(edit self, certificate: Tally<Call>) -> ignorable Bool {
   spec next = certificate.statement.handover.successor
   claim @terms == if result { old @terms + [next] } else { old @terms }
+  claim @handovers
+    == if result { old @handovers + [Certificate.rescued(certificate)] } else { old @handovers }
   claim identical(@results, old @results)
 
   // Every valid certificate is accepted, and no other.

@@ -1,5 +1,5 @@
 // What an honest server has seen, and what that permits it to sign. This is only for proofs.
-import ./certificate { Certificate }
+import ./certificate { Certificate, is_backed_by }
 import ./circle { Circle, Committee, Period, ServerId }
 import ./messages { Letter, ServerMessage }
 import ./signing { Tally, is_endorsed }
@@ -86,10 +86,7 @@ pub spec fn Memory.accepts(self, certificate: Certificate) -> Bool {
 
 // The term is the founders', or the server has seen its handover certified.
 pub spec fn Memory.has_mandate(self, committee: Committee, start: Period) -> Bool {
-  start == 0 or any certificate in @certificates {
-    certificate.handover().successor.committee == committee
-      and certificate.handover().successor.start == start
-  }
+  is_backed_by(@certificates, committee, start)
 }
 
 // The handover is true, and the server is one of its outgoing members.
