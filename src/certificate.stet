@@ -51,6 +51,4 @@ pub spec fn are_well_founded(certificates: [Certificate]) -> Bool {
 pub proof fn one_more_is_well_founded(certificates: [Certificate], next: Certificate) {
   require are_well_founded(certificates), next.rests_on(certificates)
   claim are_well_founded(certificates + [next])
-
-  prove every at in 0..=certificates.size { (certificates + [next])[..at] == certificates[..at] }
 }

@@ -102,7 +102,6 @@ pub fn Register.confirms_call(self, call: Call) -> Bool {
   claim result == is_true_call(@circles, call)
 
   proof layout_lasts(self, call.period)
-  proof layout_lasts(self, call.handover.successor.start)
   call.handover.successor.committee < @circle.layout.committees
     and call.stand_in.committee < @circle.layout.committees
     and @confirms(call.handover)
