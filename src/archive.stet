@@ -176,12 +176,14 @@ pub fn Archive.outcome_of(self, game: Game) -> Outcome? {
   @ledgers[game.committee].results.get(game)?.statement.outcome
 }
 
-// Each chain has only grown, and each result is as it was.
+// Each chain has only grown, and each certificate and result is as it was.
 pub spec fn extends(now: [Ledger], before: [Ledger]) -> Bool {
   now.size == before.size and every committee, ledger in before {
-    ledger.terms.is_prefix_of(now[committee].terms) and every game, certificate in ledger.results {
-      now[committee].results.get(game) == certificate
-    }
+    ledger.terms.is_prefix_of(now[committee].terms)
+      and ledger.handovers.is_prefix_of(now[committee].handovers)
+      and every game, certificate in ledger.results {
+        now[committee].results.get(game) == certificate
+      }
   }
 }
 

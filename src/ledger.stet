@@ -148,7 +148,7 @@ pub fn Ledger.add_rescue(edit self, certificate: Tally<Call>) -> ignorable Bool 
 
 // Records a game's result, if the certificate is from the term that serves in the game's period.
 pub fn Ledger.add_result(edit self, certificate: Tally<Verdict>) -> ignorable Bool {
-  claim @terms == old @terms
+  claim @terms == old @terms and @handovers == old @handovers
   claim if result { @results.get(certificate.statement.game) == certificate }
 
   // Every valid certificate for an undecided game is accepted, and no other.
