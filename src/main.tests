@@ -417,15 +417,8 @@ fn supports(run: Simulation, committee: Size, period: Size) -> List<(Size, Size)
   found
 }
 
-test "a trace shows each chain that a rescue rests on once, as far as it's relied on" (
-  seed: u64,
-  tactic: Tactic,
-  choice: u8,
-) with scenarios {
-  scenario = Scenario { ..rescue_scenario(seed, :cuckoo, tactic), games_per_period: 2 }
-  run = simulation.run(scenario)
+fn check_rescued_trace(run: Simulation, played: Played) {
   stories = model.stories(run)
-  played = run.played[run.played.size - 1 - Int(choice) % min(run.played.size, 8)]
   game = played.game
   needed = supports(run, game.committee, game.period)
   var expected = List<Text>()
@@ -437,10 +430,38 @@ test "a trace shows each chain that a rescue rests on once, as far as it's relie
 
   expected += expected_chain(run, stories, game.committee, game.period)
   with_tool(() => {
-    lines = run_command("{arguments_for(scenario)} --trace {game.number}").stdout.lines()
+    lines = run_command("{arguments_for(run.scenario)} --trace {game.number}").stdout.lines()
     expect lines[..expected.size].join("\n") == expected.join("\n")
     check_game_line(lines[expected.size].trim_prefix("period {game.period}: "), played, stories)
   })
+}
+
+test "a trace shows each chain that a rescue rests on once, as far as it's relied on" (
+  seed: u64,
+  tactic: Tactic,
+  choice: u8,
+) with scenarios {
+  run = simulation.run(Scenario { ..rescue_scenario(seed, :cuckoo, tactic), games_per_period: 2 })
+  check_rescued_trace(run, run.played[run.played.size - 1 - Int(choice) % min(run.played.size, 8)])
+}
+
+// Short runs seldom rely on one chain several times, and to different lengths.
+test "a trace of a long run, in which the committees keep rescuing each other" with scenarios {
+  run = simulation.run(Scenario {
+    layout: Layout { committees: 4, regions_per_committee: 2, rule: :cuckoo },
+    founders: 24,
+    colluders: 5,
+    tactic: :stall,
+    rejoins: 30,
+    newcomers: 0,
+    games_per_period: 1,
+    period_length: 100,
+    conditions: Conditions { max_delay: 1, loss: 0 },
+    rescue_after: 1,
+    seed: u64(each(1..=4)),
+  })
+
+  check_rescued_trace(run, run.played[each(27..=30)])
 }
 
 // Checks all that the command prints, on a network that's quick and loses nothing.
