@@ -233,7 +233,7 @@ test "a rescue of a later handover waits for the one before" {
   expect archive.ledgers[0].terms == [first(), second(), third()]
 }
 
-test "a call is refused unless it's for a real handover, on another committee's term of that period" {
+test "a call has to be for a real handover, and on another committee's term of that period" {
   called = each(
     call(6, handover(first(), term(5, [0, 1, 2])), other_second()),
     call(6, handover(first(), Term { ..second(), committee: 2 }), other_second()),

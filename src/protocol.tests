@@ -420,7 +420,7 @@ fn expected_chains(stories: [Story], calls: [Call], ending: Ending) -> List<List
   chains
 }
 
-test "however many collude, the archive accepts just the rescues that were called and have a basis" (
+test "however many collude, the archive accepts just the called rescues that have a basis" (
   seed: u64,
   rule: Rule,
 ) {

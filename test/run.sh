@@ -30,3 +30,15 @@ for loss in 0 99; do
   grep -v '^network: ' lossy > "loss-$loss"
 done
 diff loss-0 loss-99
+
+# Without rescues, this run leaves 193 games undecided.
+"$PROGRAM" --servers 256 --committees 8 --colluders 50 --tactic stall --rejoins 400 --rescue 2 \
+  --trace 418 > rescued
+expect_line rescued '^results: 304 true, 0 forged, 117 undecided$'
+expect_line rescued '^compromised: 4 of 8 committees$'
+expect_line rescued '^period [0-9]+: rescued in period '
+
+# On a bad network the calls are all false alarms, and cost no result.
+"$PROGRAM" --rejoins 200 --period 10 --delay 200 --loss 20 --rescue 1 > alarmed
+expect_line alarmed '^rescues: [1-9][0-9]* called'
+expect_line alarmed '^results: 221 true, 0 forged, 0 undecided$'
