@@ -28,7 +28,7 @@ None.
 - An undecided game gets no second vote, even if its committee recovers.
 - Joins and game reports aren't signed, and are trusted to come from the simulator.
 - The archive hears of each join as a server does, by one message, which the `network:` line counts. It sends none.
-- The archive accepts a handover only from a committee's real outgoing members to its real next ones, dated in the period when they changed. Knowing the joins never replaces the certificate. Refused handovers are neither counted nor traced.
+- The archive accepts a handover only if it leads from a committee's real outgoing members to its real next ones, dated in the period when they changed. Knowing the joins never replaces the certificate. Refused handovers are neither counted nor traced.
 - The archive accepts a result only from the term that really serves in the game's period, and only once the chain has reached that term. So colluders who really are more than two thirds of a period's committee can forge that period's games, and no others.
 - A signature that reaches the archive ahead of a join counts once the joins up to its period have arrived.
 - `usurp` colluders who are more than two thirds of a committee sign only the handover to themselves, and none for that committee afterwards. It's accepted if their list happens to be the true one. Otherwise the committee stalls, and is reported as any stalled one is.

@@ -9,9 +9,11 @@ A simulator for a chess community whose volunteer servers certify game results i
     tmp/main --rule random           # nobody is displaced, and the same colluders compromise one
     tmp/main --rejoins 3000          # the cuckoo rule only slows them, in committees this small
     tmp/main --servers 48 --committees 4 --colluders 20 --rejoins 200 --rule random --tactic usurp
+    tmp/main --tactic stall --rejoins 3000 --seed 2              # committees stall, and 411 games are undecided
+    tmp/main --tactic stall --rejoins 3000 --seed 2 --rescue 2   # others rescue them, and only 21 are
     tmp/main --help
 
-`--log` lists every join and result, and `--trace GAME` follows one result from the founders:
+`--log` lists every join, call and result, and `--trace GAME` follows one result from the founders:
 
     $ tmp/main --servers 12 --committees 2 --regions 3 --colluders 1 --rejoins 2 --newcomers 2 --trace 5
     period 0: committee 0 is founded by 1 2 5 6 8 10
@@ -38,8 +40,10 @@ A game's result is *true* or *forged* according to whether it's how the game end
 | Tactic | They sign | From one third | Above two thirds |
 |-|-|-|-|
 | `lie` | true handovers and false results | games are undecided | results are forged |
-| `stall` | nothing | games are undecided, and the next handover *stalls* the committee for good | the same |
+| `stall` | nothing | games are undecided, and the next handover *stalls* the committee | the same |
 | `usurp` | as for `lie`, and handovers to themselves | games are undecided | results are forged, and the next handover stalls the committee, unless the colluders alone really are its next members |
+
+A stall is for good, unless the run has `--rescue N`. Then a committee whose handover is N periods overdue *calls* on another, its *stand-in*, to certify that handover, and its waiting games go ahead. The report counts the calls and the rescued handovers, and a trace begins with the other committees' chains on which the game rests. A committee that's merely slow may be rescued too. NOTES.md has the rules.
 
 The default run takes about 4 s and 30 MB. Nothing refuses a run that's too large for the machine, and these cost the most:
 
@@ -57,6 +61,7 @@ The default run takes about 4 s and 30 MB. Nothing refuses a run that's too larg
 3. An incoming member signs nothing for the committee until more than two thirds of the outgoing ones have signed the list that it worked out (src/server.stet).
 4. Players report a game to its committee, whose members send their endorsements to the archive.
 5. The archive accepts a handover only from one real term to the next, signed by more than two thirds of the outgoing members. It accepts a result from more than two thirds of the term that really serves in the game's period, once the chain of handovers has reached that term (src/archive.stet, src/ledger.stet). A signature that overtakes a join or a handover waits for it.
+6. With `--rescue`, the simulator looks at the archive before each join, and calls on a stand-in for each committee that's behind (src/lookout.stet). More than two thirds of the stand-in's members then take the outgoing members' place in steps 2, 3 and 5, by signing the call. The archive first waits for the call, and for the stand-in's own chain to reach their term.
 
 The network delays, loses, repeats and reorders messages, and joins don't wait for it. Signatures are ideal and not cryptographic: only a server's key can make one.
 
@@ -65,9 +70,11 @@ The network delays, loses, repeats and reorders messages, and joins don't wait f
 Of whole runs, whatever the network delays, repeats or reorders, however many servers collude, and whatever they sign with their own keys:
 
 - Every result in the archive was endorsed by more than two thirds of the servers that the joins put in the game's committee in the game's period, even if it's compromised. Nobody else is counted, so no server's endorsement counts for two committees in one period (src/guarantees.stet).
-- Every membership in a certified chain is the real one. Each handover leads from a real term to the very next, is dated when that began, and was signed by more than two thirds of the real outgoing members.
+- Every membership in a certified chain is the real one. Each handover leads from a real term to the very next, is dated when that began, and was either rescued or signed by more than two thirds of the real outgoing members.
+- A rescue is of a real handover that the simulator called. That very call was signed by more than two thirds of another committee's real members in the call's period, and their term is in their own chain.
+- No rescue rests on itself. The archive's certificates can be put in one order, in which each comes after those of the term that it succeeds and of the term that signed it. So every result leads back to founders (src/certificate.stet).
 - A game's result is how it ended, unless colluders really were more than two thirds of its committee in its period. So a committee that has never been compromised has no false result.
-- Honest servers work out only true circles, and send only true handovers and verdicts.
+- Honest servers work out only true circles, send only true handovers and verdicts, and sign only calls that were made. Each call is for a real handover, and on a real term.
 - Every committee's share is measured in every period, on the true circle. The one kept as its worst is the largest, and it's marked as compromised from the first that reaches one third.
 - A committee's status begins with "COMPROMISED" if it was ever at least one third dishonest, and otherwise with "sound". The count of compromised committees follows the same rule.
 
@@ -75,19 +82,23 @@ Of the parts:
 
 - Every server on the circle is in exactly one committee.
 - A join moves the newcomer and, under the cuckoo rule, just the servers in the region where it lands, to the places that the shared randomness gives. Any committee that gains or loses a member begins a new term.
-- An honest server sends no signature for a term unless it's a member of it. Except in the founders' term, it must first have been given signatures on that term's true handover from more than two thirds of the outgoing members (src/memory.stet).
+- An honest server sends no signature for a term unless it's a member of it. Except in the founders' term, it must first have been given signatures on that term's true handover from more than two thirds of the outgoing members, or of a stand-in that it heard called (src/memory.stet).
 - A signature counts only once, only from a member, and only for the statement that was signed. More than two thirds of the members are needed, and are enough unless a made-up term lists someone twice.
-- Each outcome that the archive gives was signed by more than two thirds of the members that its chain gives for the game's period. Each link of that chain was signed by more than two thirds of the members before it. All those signatures really arrived, and no later message changes a link or a result.
+- Each outcome that the archive gives was signed by more than two thirds of the members that its chain gives for the game's period. Each link of that chain was signed by more than two thirds of the members before it, or of a stand-in. All those signatures really arrived, and no later message changes a link or a result.
 - A ledger accepts every valid certificate that it's offered, and no other.
 - Any two quorums of a committee that's under one third dishonest share an honest member.
+- Given which committees are behind, the search for a stand-in finds the next that isn't, and fails only if all are.
 - Given each committee's share, no colluder sits where it's smaller than for the one who's chosen to rejoin.
 
-The proofs stop there. They say that nothing false is recorded, and not that anything is. They take signatures to be ideal, and the simulator to be the only sender of joins and game reports. They don't show that a run ends, or rule out a panic: indexes and overflow that aren't proved safe are checked as it runs.
+The proofs stop there. They say that nothing false is recorded, and not that anything is. They take signatures to be ideal, and the simulator to be the only sender of joins, game reports and calls. They don't show that a run ends, or rule out a panic: indexes and overflow that aren't proved safe are checked as it runs.
 
 ## What's only tested
 
 - That a committee decides every game until it's compromised. That takes the network to deliver each letter, the servers to sign once they may, and the archive to offer each complete certificate to its ledger.
-- That the archive follows every join that arrives, and loses no good signature that comes ahead of one.
+- That a false alarm is harmless: a game that gets its true result without `--rescue` gets it with it.
+- That a called handover is certified if the stand-in's chain reaches its term and under a third of that term collude, and that the waiting games then go ahead.
+- Which committees are behind, which handover is called, where the search for its stand-in begins, and who's sent the call.
+- That the archive follows every join that arrives, and loses no good signature that comes ahead of a join, a call or a chain.
 - That an honest server signs each statement only once, and endorses only the first outcome that it hears.
 - That a committee begins a new term only if its members changed.
 - That places, outcomes and the order of joins are random, and that for one seed the joins don't depend on the tactic, the games or the network.
@@ -95,4 +106,4 @@ The proofs stop there. They say that nothing false is recorded, and not that any
 - The colluders' tactics, and that the colluder who's chosen is the one who rejoins.
 - The options, and the rest of what's printed: the report's figures, periods and layout, the log and the trace.
 
-Whole runs on random small communities and bad networks are compared with a plain model (src/model.tests), and so are the report, the log and the trace that the command prints for them. src/protocol.tests replays such runs with letters in any order and colluders who sign false handovers and verdicts, and checks each honest signature as it's sent. With any number of colluders, who may sign for terms that have ended or never were, it checks that the archive accepts exactly what the real members certified. Whether the cuckoo rule keeps a committee under one third is a matter of chance, which the simulator measures and nothing guarantees.
+Whole runs on random small communities and bad networks are compared with a plain model (src/model.tests), and so are the report, the log and the trace that the command prints for them. src/protocol.tests replays such runs with letters in any order and colluders who sign false handovers and verdicts, and checks each honest signature as it's sent. With any number of colluders, who may sign for terms that have ended or never were, it checks that the archive accepts exactly what the real members certified. It does the same with calls, including ones that have two committees call on each other, and ones that colluders make up. The model works out the calls for itself only where every message arrives before the next join, or none does. slow/rescue.sh, which the gate doesn't run, tries rescues on twelve long runs. Whether the cuckoo rule keeps a committee under one third is a matter of chance, which the simulator measures and nothing guarantees.
