@@ -1,7 +1,7 @@
 # Notes
 
 ## Open questions about the spec
-None.
+- Should `--warmup` hide a compromise that happened during the warm-up? Its ticket says that the report "leaves out the periods before N", but doesn't name the status column or the `compromised:` line, and SPEC.md says that any committee that reaches one third is reported. So rule 6 stands, and both cover the whole run. A row can therefore say "COMPROMISED in period 0" beside a worst share of under one third.
 
 ## Rules that must always hold
 1. Every server belongs to exactly one committee in each period.
@@ -9,11 +9,12 @@ None.
 3. No result is accepted unless more than two thirds of that period's committee endorsed it. That's the servers that the joins put there, even once it's compromised, whatever colluders sign, however many they are, and in whatever order messages arrive. Nobody counts twice, and outsiders don't count.
 4. Every committee that endorses a result can be traced back to the founders, through handovers that were each signed by more than two thirds of the outgoing committee, or of a stand-in that was called.
 5. An honest server signs nothing for a committee until it has seen that committee's handover certified.
-6. A committee is reported as compromised if, and only if, it was at least one third dishonest in some period.
+6. A committee is reported as compromised if, and only if, it was at least one third dishonest in some period, even one of the warm-up.
 7. While a committee has never been compromised, each of its games gets its true result, however slow or lossy the network is.
 8. Every membership in a certified chain is the real one, so no server's endorsement counts for two committees in one period.
 9. No rescue rests on itself. The archive accepts one only for a real handover that was called, signed by more than two thirds of the stand-in's real members in the call's period, once the stand-in's own chain has reached that term. That holds whatever any number of colluders sign, in any order of arrival.
 10. A false alarm is harmless. However slow or lossy the network is, a game that gets its true result without `--rescue` gets it with it.
+11. A warm-up never changes what happens in a run: the joins, calls and results are the same with it and without it. `--warmup 0` only adds its line to the heading.
 
 ## Other rules
 - The founders are spaced evenly around the circle in a random order, so the committees begin equal in size, give or take one. There can't be more committees than founders.
@@ -53,3 +54,13 @@ With `--rescue N`, where N is at least 1:
 - The table's `rescued` column counts the handovers accepted from a stand-in, and `handovers` includes them. The `rescues:` line counts the calls and those handovers.
 - `--log` lists the calls right after their join, in order of committee.
 - Before a game's own chain, `--trace` shows every other chain on which that rests, directly or through further rescues. Each appears once, in order of committee, from its founders to the last term relied on.
+
+With `--warmup N`:
+- N is from 0 to the run's last period, which is the number of joins, so ignored `--rejoins` don't count. Anything else is refused before the run, as a bad option.
+- The heading's third line is `counted from period N`, with no commas in the number.
+- The table and `results:` count the games played in period N or later. Games keep their numbers and their committees.
+- `handovers` and `rescued` count the accepted handovers that were due in period N or later, whenever they were called or accepted.
+- The worst share is the largest from period N on, and of equals the earliest of those. Period N counts even if the members didn't change then.
+- `rescues:` counts the calls made in period N or later, whichever handover they're for. Its `accepted` is the total of the `rescued` column, so it leaves out a rescue of a handover that was due in the warm-up, even if its call is counted.
+- `--log` begins with period N's line.
+- The status, the `compromised:` line, the `network:` line and `--trace` cover the whole run, so a status or a trace may name a period before N.
