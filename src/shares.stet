@@ -20,8 +20,10 @@ pub fn Share.exceeds(self, other: Share) -> Bool {
   i128(@dishonest) * max(other.members, 1) > i128(other.dishonest) * max(@members, 1)
 }
 
-// What one committee's shares have come to, over every period so far.
+// What one committee's shares have come to. A compromise counts in any period, but the worst share
+// is the worst from `counted_from` on. Until then it's just the latest.
 pub type Watch {
+  pub readonly counted_from: Period,
   pub readonly period: Period,
   pub readonly worst: Share,
   pub readonly worst_in: Period,
@@ -29,16 +31,19 @@ pub type Watch {
   pub readonly history: ProofOnly<List<Share>>,  // by period
 }
   claim @history.size == @period + 1
-  claim @worst_in <= @period and @history[@worst_in] == @worst
-  claim every share in @history {
-    share.dishonest * max(@worst.members, 1) <= @worst.dishonest * share.members
+  claim min(@counted_from, @period) <= @worst_in <= @period and @history[@worst_in] == @worst
+  claim every period, share in @history {
+    if period >= @counted_from {
+      share.dishonest * max(@worst.members, 1) <= @worst.dishonest * share.members
+    }
   }
   claim @compromised_in == @history.find_where(share => share.is_compromised())
 
-pub fn Watch.new(founders: Share) -> Watch {
-  claim result.history == [founders]
+pub fn Watch.new(founders: Share, counted_from: Period) -> Watch {
+  claim result.history == [founders] and result.counted_from == counted_from
 
   Watch {
+    counted_from,
     period: 0,
     worst: founders,
     worst_in: 0,
@@ -53,7 +58,7 @@ pub fn Watch.observe(edit self, share: Share) {
 
   @period += 1
   @history = proof_only(@history + [share])
-  if share.exceeds(@worst) {
+  if @period <= @counted_from or share.exceeds(@worst) {
     @worst = share
     @worst_in = @period
   }

@@ -163,7 +163,7 @@ fn Simulation.new(scenario: Scenario) -> Simulation {
     circle,
     archive: Archive.new(circle),
     network: Network.new<Letter>(scenario.conditions, random.stream(scenario.seed, 2)),
-    watches: shares_of(circle, scenario.colluders).map(share => Watch.new(share)),
+    watches: shares_of(circle, scenario.colluders).map(share => Watch.new(share, counted_from: 0)),
     coalition: Coalition.new(
       scenario.tactic,
       List.filled_by(scenario.colluders, id => Key.issue(id)),
