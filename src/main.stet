@@ -7,7 +7,7 @@ import ./history
 import ./lookout { Patience }
 import ./network { Conditions, Delay, LossPercent }
 import ./report
-import ./simulation { Scenario }
+import ./simulation { Scenario, Warmup }
 
 type GameNumber = Int where it >= 1
 
@@ -27,6 +27,7 @@ data Options {
   loss: LossPercent = 5,       // the percentage of messages that are lost and sent again
   rescue: Patience?,           // call on another committee once a handover is N periods overdue
   seed: u64 = 1,               // the same seed and options give the same run
+  warmup: Warmup?,             // leave the periods before N out of the report's figures
   log: Bool,                   // also list every join and every game's result
   trace: GameNumber?,          // also follow this game's result back through the handovers
 }
@@ -49,6 +50,7 @@ fn Options.scenario(self) -> Scenario {
     conditions: Conditions { max_delay: @delay, loss: @loss },
     rescue_after: @rescue,
     seed: @seed,
+    warmup: @warmup,
   }
 }
 
@@ -57,6 +59,10 @@ fn main() -> u8 {
   scenario = options.scenario()
   if options.trace is some(number) and number > scenario.game_count() {
     return cli.report(cli.invalid("committees", "--trace is past the last game of the run"))
+  }
+
+  if options.warmup is some(period) and period > scenario.last_period() {
+    return cli.report(cli.invalid("committees", "--warmup is past the last period of the run"))
   }
 
   run = simulation.run(scenario)

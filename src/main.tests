@@ -1,6 +1,6 @@
 // These tests run the real main on a simulated machine.
 import server/scenarios { CommandResult, run_command }
-import ./model { Fate, Story, rescue_scenario, small_scenario }
+import ./model { Fate, Story, rescue_scenario, small_scenario, with_warmup }
 import ./simulation { Simulation }
 import ./statements { Call, Played }
 
@@ -143,6 +143,11 @@ test "options that make no sense are refused" with scenarios {
     ("--loss 100", "--loss"),
     ("--delay 0", "--delay"),
     ("--rescue 0", "--rescue"),
+    ("--rejoins 2 --newcomers 1 --warmup 4", "--warmup is past the last period"),
+    ("--rejoins 0 --newcomers 0 --warmup 1", "--warmup is past the last period"),
+    ("--warmup 9223372036854775807", "--warmup is past the last period"),
+    ("--warmup 9223372036854775808", "--warmup"),
+    ("--warmup 1.5", "--warmup"),
     ("--rule dove", "--rule"),
   )
   with_tool(() => {
@@ -161,21 +166,25 @@ fn arguments_for(scenario: Scenario) -> Text {
     + "--delay {scenario.conditions.max_delay} --loss {scenario.conditions.loss} "
     + "--seed {scenario.seed}"
     + (scenario.rescue_after.map(patience => " --rescue {patience}") else "")
+    + (scenario.warmup.map(period => " --warmup {period}") else "")
 }
 
-fn count_of(story: Story, fate: Fate) -> Int { story.fates.count((_, met) => met == fate) }
+fn count_of(story: Story, fate: Fate, from: Int) -> Int {
+  story.fates.count((game, met) => met == fate and game.period >= from)
+}
 
 // A committee's row of the report, with one space between its words.
-fn expected_row(committee: Size, story: Story, rescued: Size?) -> Text {
+fn expected_row(committee: Size, story: Story, rescued: Size?, from: Int) -> Text {
   liars = story.liars[story.worst_in]
   members = story.rosters[story.worst_in].size
   var tenths = 0
   while liars > 0 and (tenths + 1) * members <= 1000 * liars { tenths += 1 }
 
-  var row = "{committee} {story.rosters[story.rosters.size - 1].size} {story.chain.size - 1} "
+  handovers = story.chain[1..].count(((due_in, _)) => due_in >= from)
+  var row = "{committee} {story.rosters[story.rosters.size - 1].size} {handovers} "
   if rescued is some(count) { row.add("{count} ") }
   row.add("{liars}/{members} = {(F64(tenths) / 10.0).to_fixed(1)}% {story.worst_in} ")
-  for fate in Fate.all { row.add("{count_of(story, fate)} ") }
+  for fate in Fate.all { row.add("{count_of(story, fate, from)} ") }
   if story.compromised_in is some(period) {
     row.add("COMPROMISED in period {period}")
   } else {
@@ -196,24 +205,29 @@ fn check_report(scenario: Scenario) {
   expect result.exit_code == 0 and result.stderr == ""
   lines = result.stdout.lines().map(line => line.words().list().join(" "))
   has_rescues = scenario.rescue_after is not none
-  expect lines.size == 4 + stories.size + 4 + Int(has_rescues)
+  from = scenario.warmup else 0
+  first_row = if scenario.warmup is none { 4 } else { 5 }
+  expect lines.size == first_row + stories.size + 4 + Int(has_rescues)
+  expect lines[2] == if scenario.warmup is none { "" } else { "counted from period {from}" }
 
   // A stand-in may also outrun outgoing members who are only slow, which the model can't foresee.
   rescued = run.archive.ledgers.map(ledger => {
-    Size(ledger.handovers.filter(certificate => certificate is not :handed_over(_)).size)
+    Size(ledger.handovers.count(certificate => {
+      certificate is :rescued(tally) and tally.statement.handover.successor.start >= from
+    }))
   })
 
   for committee, story in stories {
-    row = lines[4 + committee]
+    row = lines[first_row + committee]
     expect row
-      == expected_row(committee, story, if has_rescues { rescued[committee] } else { none })
+      == expected_row(committee, story, if has_rescues { rescued[committee] } else { none }, from)
 
     // The harm that must never happen: a committee is called sound, though it lost a game's result.
     if row.contains("sound") { expect row.ends_with(" 0 0 sound") }
   }
 
   compromised = stories.count(story => story.compromised_in is not none)
-  totals = Fate.all.map(fate => stories.sum(story => count_of(story, fate)))
+  totals = Fate.all.map(fate => stories.sum(story => count_of(story, fate, from)))
   traffic = run.network.traffic
   var expected: List<Text> = [
     "compromised: {compromised} of {stories.size.with_noun("committee", "committees")}",
@@ -222,7 +236,8 @@ fn check_report(scenario: Scenario) {
       + "in {run.network.now} ms",
   ]
   if has_rescues {
-    expected.insert(2, "rescues: {run.calls.size} called, {rescued.sum()} accepted")
+    called = model.pleas_of(run).count(plea => plea.period >= from)
+    expected.insert(2, "rescues: {called} called, {rescued.sum()} accepted")
   }
 
   expect lines.last_items(expected.size) == expected
@@ -239,6 +254,21 @@ test "the printed report of a run with rescues agrees with the model" (
   tactic: Tactic,
 ) with scenarios {
   with_tool(() => check_report(rescue_scenario(seed, rule, tactic)))
+}
+
+test "the printed report of a run with a warm-up agrees with the model" (
+  seed: u64,
+  rule: Rule,
+  tactic: Tactic,
+  has_rescues: Bool,
+) with scenarios {
+  scenario = if has_rescues {
+    rescue_scenario(seed, rule, tactic)
+  } else {
+    small_scenario(seed, rule, tactic)
+  }
+
+  with_tool(() => check_report(with_warmup(scenario)))
 }
 
 // Committee 1 begins with 2 colluders of 8, and gains one more in period 2.

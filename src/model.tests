@@ -170,7 +170,12 @@ fn story_of(run: Simulation, committee: Size, rosters: [Roster], rescued_in: [Si
     }
 
     honest = roster.size - liars[period]
-    if story.share_in(period) > story.share_in(story.worst_in) { story.worst_in = period }
+    is_counted = period >= (run.scenario.warmup else 0)
+    if period == run.scenario.warmup { story.worst_in = period }
+    if is_counted and story.share_in(period) > story.share_in(story.worst_in) {
+      story.worst_in = period
+    }
+
     if story.compromised_in is none and liars[period] > 0 and 2 * liars[period] >= honest {
       story.compromised_in = period
     }
@@ -237,4 +242,10 @@ pub fn rescue_scenario(seed: u64, rule: Rule, tactic: Tactic) -> Scenario {
     rejoins: u32(rng.below(10)),
     newcomers: u32(rng.below(10)),
   }
+}
+
+// Adds a warm-up that ends in any of the scenario's periods.
+pub fn with_warmup(scenario: Scenario) -> Scenario {
+  var rng = random.stream(scenario.seed, 5)
+  Scenario { ..scenario, warmup: rng.between(0, Int(scenario.rejoins) + scenario.newcomers) }
 }

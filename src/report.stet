@@ -42,10 +42,12 @@ fn heading(scenario: Scenario) -> Text {
   newcomers = Int(scenario.newcomers).with_noun("honest newcomer", "honest newcomers")
   "{founders} in {committees}, {scenario.layout.rule.name} rule, seed {scenario.seed}\n"
     + "{colluders} ({scenario.tactic.name}), {rejoins}, {newcomers}\n"
+    + (scenario.warmup.map(period => "counted from period {period}\n") else "")
 }
 
 fn committee_table(run: Simulation) -> Text {
   has_rescues = run.scenario.rescue_after is not none
+  first = run.scenario.counted_from()
   var titles: List<Text> = ["committee", "size", "handovers"]
   if has_rescues { titles.push("rescued") }
   titles.append(["worst share", "in period"])
@@ -55,11 +57,11 @@ fn committee_table(run: Simulation) -> Text {
     var figures: List<Text> = [
       "{committee}",
       "{run.circle.members(committee).size}",
-      "{ledger.handovers.size}",
+      "{ledger.handovers_from(first).size}",
     ]
-    if has_rescues { figures.push("{ledger.rescue_count()}") }
+    if has_rescues { figures.push("{ledger.rescue_count(due_from: first)}") }
     figures.append([describe(watch.worst), "{watch.worst_in}"])
-    games = run.played.filter(played => played.game.committee == committee)
+    games = run.counted_games().filter(played => played.game.committee == committee)
     counts = Fate.all.map(fate => "{games.count(played => fate_of(run, played) == fate)}")
     rows.push(figures + counts + [status(run, committee)])
   }
@@ -87,6 +89,7 @@ fn status(run: Simulation, committee: Committee) -> Text {
     result.starts_with("sound")
   }
 
+  // A compromise during the warm-up counts too, or such a committee could be called sound.
   health = if run.compromised_in(committee) is some(period) {
     "COMPROMISED in period {period}"
   } else {
@@ -116,8 +119,9 @@ fn compromised_count(run: Simulation) -> Size {
 
 fn totals(run: Simulation) -> Text {
   compromised = compromised_count(run)
+  games = run.counted_games()
   results =
-    Fate.all.map(fate => "{run.played.count(played => fate_of(run, played) == fate)} {fate.label}")
+    Fate.all.map(fate => "{games.count(played => fate_of(run, played) == fate)} {fate.label}")
   traffic = run.network.traffic
   "compromised: {compromised} of {run.watches.size.with_noun("committee", "committees")}\n"
     + "results: {results.join(", ")}\n"
@@ -128,6 +132,8 @@ fn totals(run: Simulation) -> Text {
 
 fn rescue_line(run: Simulation) -> Text {
   if run.scenario.rescue_after is none { return "" }
-  accepted = run.archive.ledgers.sum(ledger => ledger.rescue_count())
-  "rescues: {run.calls.size} called, {accepted} accepted\n"
+  first = run.scenario.counted_from()
+  called = run.calls.count(call => call.period >= first)
+  accepted = run.archive.ledgers.sum(ledger => ledger.rescue_count(due_from: first))
+  "rescues: {called} called, {accepted} accepted\n"
 }

@@ -16,6 +16,9 @@ import ./signing { Key }
 import ./statements { Call, Game, Outcome, Played }
 import ./truth { Truth, is_compromised, is_part_of, is_true_call }
 
+// How many of the opening periods the report leaves out.
+pub type Warmup = Int where it >= 0
+
 pub data Scenario {
   layout: Layout,
   founders: Divisions,
@@ -28,12 +31,15 @@ pub data Scenario {
   conditions: Conditions,
   rescue_after: Patience? = none,
   seed: u64,
+  warmup: Warmup? = none,  // only the watches and the report may depend on this
 } where layout.committees <= founders, colluders <= founders, colluders > 0 or rejoins == 0
 
+pub fn Scenario.last_period(self) -> Period { Int(@rejoins) + @newcomers }
+
+pub fn Scenario.counted_from(self) -> Period { @warmup else 0 }
+
 // The founding's period has games too. They're numbered from 1.
-pub fn Scenario.game_count(self) -> i128 {
-  i128(@games_per_period) * (1 + Int(@rejoins) + @newcomers)
-}
+pub fn Scenario.game_count(self) -> i128 { i128(@games_per_period) * (1 + @last_period()) }
 
 pub type Simulation {
   pub readonly scenario: Scenario,
@@ -73,6 +79,7 @@ pub type Simulation {
 
   // Every committee's share has been measured in every period.
   claim @watches.size == @scenario.layout.committees
+  claim every watch in @watches { watch.counted_from == (@scenario.warmup else 0) }
   claim every committee, watch in @watches {
     watch.history.size == @joins.size + 1 and every period, share in watch.history {
       @truth.circles.get(period) is some(circle)
@@ -144,6 +151,11 @@ pub fn Simulation.played_in(self, period: Period) -> [Played] {
   @played[period * @scenario.games_per_period..(period + 1) * @scenario.games_per_period]
 }
 
+// The games that were played after the warm-up.
+pub fn Simulation.counted_games(self) -> [Played] {
+  @played[@scenario.counted_from() * @scenario.games_per_period..]
+}
+
 pub fn Simulation.calls_in(self, period: Period) -> [Call] {
   first = @calls.partition_point(call => call.period < period)
   @calls[first..@calls.partition_point(call => call.period <= period)]
@@ -163,7 +175,8 @@ fn Simulation.new(scenario: Scenario) -> Simulation {
     circle,
     archive: Archive.new(circle),
     network: Network.new<Letter>(scenario.conditions, random.stream(scenario.seed, 2)),
-    watches: shares_of(circle, scenario.colluders).map(share => Watch.new(share, counted_from: 0)),
+    watches: shares_of(circle, scenario.colluders)
+      .map(share => Watch.new(share, scenario.counted_from())),
     coalition: Coalition.new(
       scenario.tactic,
       List.filled_by(scenario.colluders, id => Key.issue(id)),
