@@ -6,11 +6,17 @@ import ./signing { Tally }
 import ./simulation { Simulation }
 import ./statements { Call, Game, Played }
 
-// A line for each join, call and game, in order.
+// A line for each join, call and game after the warm-up, in order.
 pub fn log(run: Simulation) -> Text {
-  var text = "period 0: the founding\n", circle = run.founding
-  for period in 0..=run.joins.size {
-    if period > 0 {
+  first = run.scenario.counted_from()
+  var text = "", circle = run.founding
+
+  // A join is described against the circle before it, so the warm-up's are replayed.
+  for period in 1..first { circle = circle.after(run.joins[period - 1]) }
+  for period in first..=run.joins.size {
+    if period == 0 {
+      text.add("period 0: the founding\n")
+    } else {
       next = circle.after(run.joins[period - 1])
       text.add("period {period}: {describe_join(run, run.joins[period - 1], circle, next)}\n")
       circle = next

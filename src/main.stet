@@ -27,7 +27,7 @@ data Options {
   loss: LossPercent = 5,       // the percentage of messages that are lost and sent again
   rescue: Patience?,           // call on another committee once a handover is N periods overdue
   seed: u64 = 1,               // the same seed and options give the same run
-  warmup: Warmup?,             // leave the periods before N out of the report's figures
+  warmup: Warmup?,             // leave the periods before N out of the report's figures and the log
   log: Bool,                   // also list every join and every game's result
   trace: GameNumber?,          // also follow this game's result back through the handovers
 }

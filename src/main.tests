@@ -362,6 +362,25 @@ test "the log lists each call right after its join, and is otherwise the same" (
   })
 }
 
+test "a warm-up drops the log's earlier periods, and changes nothing else in it or in a trace" (
+  seed: u64,
+  rule: Rule,
+  tactic: Tactic,
+  choice: u16,
+) with scenarios {
+  scenario = Scenario { ..rescue_scenario(seed, rule, tactic), games_per_period: 2 }
+  warmed = with_warmup(scenario)
+  details = "--log --trace {1 + choice % scenario.game_count()}"
+  with_tool(() => {
+    whole = run_command("{arguments_for(scenario)} {details}").stdout.split_text("\n\n").list()
+    rest = run_command("{arguments_for(warmed)} {details}").stdout.split_text("\n\n").list()
+    log = whole[0].lines()
+    first = log.find_where(line => line.starts_with("period {warmed.warmup else 0}: "))
+      else panic("the log has every period")
+    expect rest[0].lines() == log[first..] and rest[1] == whole[1]
+  })
+}
+
 // The smallest number of signers that's more than two thirds, which is when a certificate is made.
 fn quorum_of(members: [Size]) -> Text { "{2 * members.size / 3 + 1} of {members.size}" }
 
