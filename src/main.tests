@@ -1136,3 +1136,44 @@ test "a warm-up of 0 leaves nothing out" with scenarios {
 
     """)
 }
+
+test "a warm-up of 0 only adds its line to the heading" (seed: u64, rule: Rule, tactic: Tactic)
+    with scenarios {
+  options = "{arguments_for(rescue_scenario(seed, rule, tactic))} --log"
+  with_tool(() => {
+    plain = run_command(options).stdout
+    expect run_command("{options} --warmup 0").stdout
+      == plain.replace("\n\ncommittee  size", "\ncounted from period 0\n\ncommittee  size")
+  })
+}
+
+// The two stallers are a third of the founders, and the newcomers then thin them out.
+test "a committee that was compromised only during the warm-up is still reported" with scenarios {
+  options = "--servers 6 --committees 1 --colluders 2 --rejoins 0 --newcomers 3 --tactic stall "
+    + "--warmup 2"
+  expect_output(options, """
+    6 founders in 1 committee, cuckoo rule, seed 1
+    2 colluders (stall), 0 rejoins, 3 honest newcomers
+    counted from period 2
+
+    committee  size  handovers  worst share  in period  true  forged  undecided  status
+            0     9          0  2/8 = 25.0%          2     0       0          2  COMPROMISED in period 0, stalled after the term of period 0
+
+    compromised: 1 of 1 committee
+    results: 0 true, 0 forged, 2 undecided
+    network: 93 sent, 0 lost, 0 repeated, in 301 ms
+
+    """)
+}
+
+// The run's only call is made in period 4, for a handover that was due in period 2.
+test "a call is counted by when it was made, and its rescue by when the handover was due"
+    with scenarios {
+  options = "--servers 10 --committees 2 --regions 3 --colluders 2 --tactic stall --rejoins 0 "
+    + "--newcomers 5 --rescue 2 --seed 119 --delay 1 --loss 0"
+  (warmup, called, accepted) = each((2, 1, 1), (3, 1, 0), (4, 1, 0), (5, 0, 0))
+  with_tool(() => {
+    output = run_command("{options} --warmup {warmup}").stdout
+    expect output.contains("\nrescues: {called} called, {accepted} accepted\n")
+  })
+}

@@ -1,6 +1,6 @@
 // Compares whole runs with the plain model in model.tests.
 import ./circle { Rule }
-import ./model { Story, rescue_scenario, small_scenario }
+import ./model { Story, rescue_scenario, small_scenario, with_warmup }
 
 fn check_committee(run: Simulation, committee: Size, story: Story) {
   for played in run.played.filter(each_played => each_played.game.committee == committee) {
@@ -121,6 +121,23 @@ test "rescues cost no game its true result, and change no join or compromise" (
     }
 
     expect rescued.compromised_in(game.committee) == plain.compromised_in(game.committee)
+  }
+}
+
+test "a warm-up changes no join, call, result or compromise" (
+  seed: u64,
+  rule: Rule,
+  tactic: Tactic,
+  has_rescues: Bool,
+) {
+  var scenario = rescue_scenario(seed, rule, tactic)
+  if not has_rescues { scenario.rescue_after = none }
+  (warmed, plain) = (run(with_warmup(scenario)), run(scenario))
+  expect warmed.joins == plain.joins and warmed.calls == plain.calls
+  expect warmed.played == plain.played and warmed.network.traffic == plain.network.traffic
+  for committee, ledger in plain.archive.ledgers {
+    expect warmed.archive.ledgers[committee] == ledger
+    expect warmed.compromised_in(committee) == plain.compromised_in(committee)
   }
 }
 
