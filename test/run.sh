@@ -18,6 +18,14 @@ expect_line random '^ +1 .* 40/97 = 41\.2% +505 .*  COMPROMISED in period 322$'
 "$PROGRAM" --rule random > again
 diff random again
 
+# A warm-up that outlasts the compromise doesn't hide it, or change the run.
+"$PROGRAM" --rule random --warmup 500 --log > warmed
+head -n 1 warmed > opening
+expect_line opening '^period 500: '
+expect_line warmed '^results: 114 true, 0 forged, 7 undecided$'
+expect_line warmed '^ +1 .* 40/97 = 41\.2% +505 .*  COMPROMISED in period 322$'
+expect_line warmed "^$(tail -n 1 random)\$"
+
 # A large community on a bad network, with joins coming faster than handovers can be certified.
 "$PROGRAM" --servers 4096 --committees 32 --colluders 160 --tactic usurp --rejoins 80 \
   --period 10 --delay 200 --loss 20 --trace 101 > large
