@@ -8,6 +8,7 @@ A simulator for a chess community whose volunteer servers certify game results i
     tmp/main                         # 1,024 servers, 40 of them colluding: no committee falls
     tmp/main --rule random           # nobody is displaced, and the same colluders compromise one
     tmp/main --rejoins 3000          # the cuckoo rule only slows them, in committees this small
+    tmp/main --rejoins 3000 --warmup 500   # the same run, counted from period 500 on
     tmp/main --servers 48 --committees 4 --colluders 20 --rejoins 200 --rule random --tactic usurp
     tmp/main --tactic stall --rejoins 3000 --seed 2              # committees stall, and 411 games are undecided
     tmp/main --tactic stall --rejoins 3000 --seed 2 --rescue 2   # others rescue them, and only 21 are
@@ -45,6 +46,8 @@ A game's result is *true* or *forged* according to whether it's how the game end
 
 A stall is for good, unless the run has `--rescue N`. Then a committee whose handover is N periods overdue *calls* on another, its *stand-in*, to certify that handover, and its waiting games go ahead. The report counts the calls and the rescued handovers, and a trace begins with the other committees' chains on which the game rests. A committee that's merely slow may be rescued too. NOTES.md has the rules.
 
+Colluders need time to gather, so the opening periods flatter a long run. `--warmup N` leaves the periods before N out of the log, and out of the report's games, handovers, calls and worst shares. The run itself is the same. The status, the `compromised:` and `network:` lines and `--trace` still cover all of it. So a committee that was compromised during the warm-up is reported, even if its worst share since then is under one third.
+
 The default run takes about 4 s and 30 MB. Nothing refuses a run that's too large for the machine, and these cost the most:
 
 | Cost | Example |
@@ -75,7 +78,7 @@ Of whole runs, whatever the network delays, repeats or reorders, however many se
 - No rescue rests on itself. The archive's certificates can be put in one order, in which each comes after those of the term that it succeeds and of the term that signed it. So every result leads back to founders (src/certificate.stet).
 - A game's result is how it ended, unless colluders really were more than two thirds of its committee in its period. So a committee that has never been compromised has no false result.
 - Honest servers work out only true circles, send only true handovers and verdicts, and sign only calls that were made. Each call is for a real handover, and on a real term.
-- Every committee's share is measured in every period, on the true circle. The one kept as its worst is the largest, and it's marked as compromised from the first that reaches one third.
+- Every committee's share is measured in every period, on the true circle. The one kept as its worst is the largest from the end of any warm-up on, and it's marked as compromised from the first that reaches one third, even during the warm-up.
 - A committee's status begins with "COMPROMISED" if it was ever at least one third dishonest, and otherwise with "sound". The count of compromised committees follows the same rule.
 
 Of the parts:
@@ -103,6 +106,7 @@ The proofs stop there. They say that nothing false is recorded, and not that any
 - That a committee begins a new term only if its members changed.
 - That places, outcomes and the order of joins are random, and that for one seed the joins don't depend on the tactic, the games or the network.
 - That the network loses and delays messages as the options say, and holds only one copy of each at a time.
+- That a warm-up changes no join, call or result, and which games, handovers and calls it leaves out.
 - The colluders' tactics, and that the colluder who's chosen is the one who rejoins.
 - The options, and the rest of what's printed: the report's figures, periods and layout, the log and the trace.
 
