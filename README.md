@@ -70,30 +70,32 @@ The network delays, loses, repeats and reorders messages, and joins don't wait f
 
 ## What's proved
 
-Of whole runs, whatever the network delays, repeats or reorders, however many servers collude, and whatever they sign with their own keys:
+A committee's *term* lasts from one change of its members to the next. Its *chain* is the handovers that the archive has accepted for it, from the founders on. Its *real* members are the servers that the founding and the joins put there.
 
-- Every result in the archive was endorsed by more than two thirds of the servers that the joins put in the game's committee in the game's period, even if it's compromised. Nobody else is counted, so no server's endorsement counts for two committees in one period (src/guarantees.stet).
-- Every membership in a certified chain is the real one. Each handover leads from a real term to the very next, is dated when that began, and was either rescued or signed by more than two thirds of the real outgoing members.
-- A rescue is of a real handover that the simulator called. That very call was signed by more than two thirds of another committee's real members in the call's period, and their term is in their own chain.
-- No rescue rests on itself. The archive's certificates can be put in one order, in which each comes after those of the term that it succeeds and of the term that signed it. So every result leads back to founders (src/certificate.stet).
-- A game's result is how it ended, unless colluders really were more than two thirds of its committee in its period. So a committee that has never been compromised has no false result.
-- Honest servers work out only true circles, send only true handovers and verdicts, and sign only calls that were made. Each call is for a real handover, and on a real term.
-- Every committee's share is measured in every period, on the true circle. The one kept as its worst is the largest from the end of any warm-up on, and it's marked as compromised from the first that reaches one third, even during the warm-up.
-- A committee's status begins with "COMPROMISED" if it was ever at least one third dishonest, and otherwise with "sound". The count of compromised committees follows the same rule.
+These hold in every run, whatever the network delays, repeats or reorders, however many servers collude, and whatever they sign with their own keys (src/guarantees.stet):
 
-Of the parts:
+- Every result in the archive was endorsed by more than two thirds of the real members of the game's committee in the game's period, even if it's compromised. Nobody else is counted, so no server's endorsement counts for two committees in one period.
+- A game's result is how it ended, unless colluders were more than two thirds of those members. So a committee that has never been compromised has no false result.
+- Every membership in a chain is the real one. Each handover leads from one real term to the very next, and is dated when that began. It was either signed by more than two thirds of the real outgoing members, or rescued.
+- The simulator calls only for a real handover, and only on a real term. Every rescue answers such a call, which more than two thirds of the stand-in's real members in the call's period signed. The stand-in is another committee, whose own chain has reached that term.
+- No rescue rests on itself, even by way of other rescues. So every result leads back to founders.
+- Honest servers are never wrong about where a server sits, and sign only true handovers, true results and calls that were made.
+- Every committee's dishonest share is measured in every period, among its real members. The share that's kept as its worst is the largest, leaving out any warm-up. The committee is marked as compromised from the first period in which its share reaches one third.
+- A committee's status begins with "COMPROMISED" if it was ever at least one third dishonest, even during the warm-up, and otherwise with "sound". The count of compromised committees follows the same rule.
+
+These hold of the parts:
 
 - Every server on the circle is in exactly one committee.
-- A join moves the newcomer and, under the cuckoo rule, just the servers in the region where it lands, to the places that the shared randomness gives. Any committee that gains or loses a member begins a new term.
-- An honest server sends no signature for a term unless it's a member of it. Except in the founders' term, it must first have been given signatures on that term's true handover from more than two thirds of the outgoing members, or of a stand-in that it heard called (src/memory.stet).
-- A signature counts only once, only from a member, and only for the statement that was signed. More than two thirds of the members are needed, and are enough unless a made-up term lists someone twice.
-- Each outcome that the archive gives was signed by more than two thirds of the members that its chain gives for the game's period. Each link of that chain was signed by more than two thirds of the members before it, or of a stand-in. All those signatures really arrived, and no later message changes a link or a result.
-- A ledger accepts every valid certificate that it's offered, and no other.
-- Any two quorums of a committee that's under one third dishonest share an honest member.
+- A join moves the newcomer and, under the cuckoo rule, the servers in the region where it lands, to the places that the shared randomness gives. Nobody else moves. Any committee that gains or loses a member begins a new term.
+- An honest server signs for a term only if it's a member. Unless that's the founders' term, it first needs the handover to it, signed by more than two thirds of the outgoing members, or of a stand-in that it heard called (src/memory.stet).
+- A signature counts only once, only from a member, and only for the statement that was signed. A certificate is complete once it has signatures from more than two thirds of a real term's members, and no sooner.
+- Every signature that the archive counts really arrived, and no later message changes an accepted handover or result.
+- A committee's record in the archive takes each complete certificate that it's offered, if that fits its chain, and takes no other. A result fits if it's the game's first, and comes from the chain's term for that period. A handover fits if it follows the chain's last term and last result, and comes from that term or a stand-in (src/ledger.stet).
+- While a committee is under one third dishonest, any two groups of more than two thirds of it share an honest member.
 - Given which committees are behind, the search for a stand-in finds the next that isn't, and fails only if all are.
-- Given each committee's share, no colluder sits where it's smaller than for the one who's chosen to rejoin.
+- Given each committee's dishonest share, the colluder who's chosen to rejoin is one of those who sit where it's smallest.
 
-The proofs stop there. They say that nothing false is recorded, and not that anything is. They take signatures to be ideal, and the simulator to be the only sender of joins, game reports and calls. They don't show that a run ends, or rule out a panic: indexes and overflow that aren't proved safe are checked as it runs.
+The proofs stop there. They don't rule out a false result: colluders who are more than two thirds of a committee can forge its games. Nor do they show that any game is decided or any handover certified, that a run ends, or that it never panics. Indexes and overflow that aren't proved safe are checked as it runs. The proofs assume that signatures can't be faked, and that only the simulator sends joins, game reports and calls.
 
 ## What's only tested
 
@@ -103,11 +105,11 @@ The proofs stop there. They say that nothing false is recorded, and not that any
 - Which committees are behind, which handover is called, where the search for its stand-in begins, and who's sent the call.
 - That the archive follows every join that arrives, and loses no good signature that comes ahead of a join, a call or a chain.
 - That an honest server signs each statement only once, and endorses only the first outcome that it hears.
-- That a committee begins a new term only if its members changed.
+- That the committees begin equal in size, give or take one, and that one begins a new term only if its members changed.
 - That places, outcomes and the order of joins are random, and that for one seed the joins don't depend on the tactic, the games or the network.
 - That the network loses and delays messages as the options say, and holds only one copy of each at a time.
 - That a warm-up changes no join, call or result, and which games, handovers and calls it leaves out.
 - The colluders' tactics, and that the colluder who's chosen is the one who rejoins.
-- The options, and the rest of what's printed: the report's figures, periods and layout, the log and the trace.
+- The options, and the rest of what's printed: the report's figures, periods and layout, whether a status says "stalled", the log and the trace.
 
 Whole runs on random small communities and bad networks are compared with a plain model (src/model.tests), and so are the report, the log and the trace that the command prints for them. src/protocol.tests replays such runs with letters in any order and colluders who sign false handovers and verdicts, and checks each honest signature as it's sent. With any number of colluders, who may sign for terms that have ended or never were, it checks that the archive accepts exactly what the real members certified. It does the same with calls, including ones that have two committees call on each other, and ones that colluders make up. The model works out the calls for itself only where every message arrives before the next join, or none does. slow/rescue.sh, which the gate doesn't run, tries rescues on twelve long runs. Whether the cuckoo rule keeps a committee under one third is a matter of chance, which the simulator measures and nothing guarantees.
