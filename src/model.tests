@@ -180,11 +180,7 @@ fn story_of(run: Simulation, committee: Size, rosters: [Roster], rescued_in: [Si
       story.compromised_in = period
     }
 
-    // Usurpers go on signing in the name of the term that they made up, even after a rescue.
-    term_start = story.chain[story.chain.size - 1].0
-    is_captured = tactic != :stall
-      and is_over_two_thirds(liars[period], roster.size)
-      and (story.usurped_in else term_start) == term_start
+    is_captured = tactic != :stall and is_over_two_thirds(liars[period], roster.size)
     fate: Fate = if is_captured and story.stalled_in is none {
       :forged
     } else if is_over_two_thirds(honest, roster.size) and story.stalled_in is none {
@@ -241,6 +237,21 @@ pub fn rescue_scenario(seed: u64, rule: Rule, tactic: Tactic) -> Scenario {
     colluders: max(1, founders / rng.between(2, 5)),
     rejoins: u32(rng.below(10)),
     newcomers: u32(rng.below(10)),
+  }
+}
+
+// The same, with colluders who often capture one committee while another can still rescue it.
+pub fn capture_scenario(seed: u64, rule: Rule, tactic: Tactic) -> Scenario {
+  var rng = random.stream(seed, 6), scenario = rescue_scenario(seed, rule, tactic)
+  committees = rng.between(2, 3)
+  size = rng.between(2, 4)
+  Scenario {
+    ..scenario,
+    layout: Layout { committees, regions_per_committee: 8, rule },
+    founders: committees * size,
+    colluders: size + rng.below(2),
+    rejoins: u32(rng.between(10, 20)),
+    games_per_period: u32(committees),
   }
 }
 

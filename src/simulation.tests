@@ -1,6 +1,8 @@
 // Compares whole runs with the plain model in model.tests.
 import ./circle { Rule }
-import ./model { Story, rescue_scenario, small_scenario, with_warmup }
+import ./model {
+  Story, capture_scenario, is_over_two_thirds, rescue_scenario, small_scenario, with_warmup,
+}
 
 fn check_committee(run: Simulation, committee: Size, story: Story) {
   for played in run.played.filter(each_played => each_played.game.committee == committee) {
@@ -86,6 +88,32 @@ test "a run agrees with the model" (seed: u64, rule: Rule, tactic: Tactic) {
 
 test "a run with rescues agrees with the model" (seed: u64, rule: Rule, tactic: Tactic) {
   check_against_model(rescue_scenario(seed, rule, tactic))
+}
+
+test "a run in which colluders capture a committee agrees with the model" (
+  seed: u64,
+  rule: Rule,
+  tactic: Tactic,
+) {
+  check_against_model(capture_scenario(seed, rule, tactic))
+}
+
+// This takes only the members from the model, so it holds whatever that says of the tactics.
+test "a game is forged exactly when liars are over two thirds of a term that the chain reaches" (
+  seed: u64,
+  rule: Rule,
+) {
+  simulation = run(capture_scenario(seed, rule, each(Tactic.lie, Tactic.usurp)))
+  stories = model.stories(simulation)
+  for Played { game, outcome } in simulation.played {
+    Story { rosters, liars, .. } = stories[game.committee]
+    members = rosters[game.period]
+    chain_end = simulation.archive.ledgers[game.committee].latest_term().start
+    is_reached =
+      chain_end >= game.period or rosters[chain_end..game.period].all(earlier => earlier == members)
+    is_forged = (simulation.archive.outcome_of(game) else outcome) != outcome
+    expect is_forged == (is_over_two_thirds(liars[game.period], members.size) and is_reached)
+  }
 }
 
 test "the calls agree with the model, on the quickest and the slowest networks" (
