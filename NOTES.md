@@ -15,6 +15,8 @@
 9. No rescue rests on itself. The archive accepts one only for a real handover that was called, signed by more than two thirds of the stand-in's real members in the call's period, once the stand-in's own chain has reached that term. That holds whatever any number of colluders sign, in any order of arrival.
 10. A false alarm is harmless. However slow or lossy the network is, a game that gets its true result without `--rescue` gets it with it.
 11. A warm-up never changes what happens in a run: the joins, calls and results are the same with it and without it. `--warmup 0` only adds its line to the heading.
+12. Under `lie` or `usurp`, a game is forged exactly when colluders are above two thirds of its committee in its period, and the chain reaches that term.
+13. An endorsement in the name of an ended term never counts, even though no tactic sends one.
 
 ## Other rules
 - The founders are spaced evenly around the circle in a random order, so the committees begin equal in size, give or take one. There can't be more committees than founders.
@@ -33,6 +35,7 @@
 - The archive accepts a result only from the term that really serves in the game's period, and only once the chain has reached that term. So colluders who really are more than two thirds of a period's committee can forge that period's games, and no others.
 - A signature that reaches the archive ahead of a join counts once the joins up to its period have arrived.
 - `usurp` colluders who are more than two thirds of a committee sign only the handover to themselves, and none for that committee afterwards. It's accepted if their list happens to be the true one. Otherwise the committee stalls, and is reported as any stalled one is.
+- `usurp` colluders endorse each game's false result just as `lie` colluders do, in the name of the term that really serves in the game's period, even after handing that committee to themselves.
 - A committee that can't certify a handover is stalled. It keeps its turn of the games, which all go undecided unless it's rescued. Its status says "stalled" only if a handover is still missing at the end.
 - The run goes on after a compromise, and the committee stays reported even if later joins thin the colluders out.
 - A committee that a rejoin leaves empty has a share of zero, and can't certify its next handover itself.
@@ -50,7 +53,7 @@ With `--rescue N`, where N is at least 1:
 - More than two thirds of that term certify the handover, and the incoming members then do all that they had put off. Signatures on different calls never add up, with each other or with the outgoing members'.
 - The archive keeps the first certificate that it can accept for a handover, of either kind. A signature waits if it's ahead of its call, or of either committee's chain. If one message makes two certificates acceptable, either may be kept.
 - A stand-in never decides another committee's game, and a rescue never clears "COMPROMISED".
-- No tactic signs a call, and a rescue changes nothing that colluders send. So usurpers who have handed a committee to themselves still sign only in that term's name.
+- No tactic signs a call, and a rescue changes nothing that colluders send.
 - The table's `rescued` column counts the handovers accepted from a stand-in, and `handovers` includes them. The `rescues:` line counts the calls and those handovers.
 - `--log` lists the calls right after their join, in order of committee.
 - Before a game's own chain, `--trace` shows every other chain on which that rests, directly or through further rescues. Each appears once, in order of committee, from its founders to the last term relied on.

@@ -14,8 +14,8 @@ pub type Tactic =
 pub type Coalition {
   tactic: Tactic,
   keys: List<Key>,
-  // The period in which they handed each committee to themselves, as a quorum of it. They sign in
-  // that term's name from then on, though the archive refuses it unless their list is the true one.
+  // The period in which they handed each committee to themselves, as a quorum of it. The archive
+  // refuses that unless their list is the true one, and they sign none of its later handovers.
   pub readonly usurped: Map<Committee, Period> = Map(),
 }
   claim every server, key in @keys { key.server == server }
@@ -110,7 +110,7 @@ pub fn Coalition.answer_game(
   claim @signed_additions(old outbox, outbox)
 
   if @tactic == :stall { return }
-  term_start = @usurped.get(game.committee) else circle.term_starts[game.committee]
+  term_start = circle.term_starts[game.committee]
   verdict = Verdict { game, outcome: falsified(outcome), term_start }
   for key in @keys { outbox.push(:to_archive(:verdict(key.sign(verdict)))) }
 }
