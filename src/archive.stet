@@ -329,7 +329,11 @@ fn Archive.count_verdict(edit self, signature: Signature<Verdict>) {
   term = @register.term_in(committee, verdict.game.period)
   if verdict.term_start != term.start { return }
   if verdict.term_start > @ledgers[committee].latest_term().start {
-    @put_off(:verdict(signature), until: :term(committee, verdict.term_start))
+    // A stalled chain keeps these waiting for good, and colluders endorse other committees' games.
+    if term.members.has(signature.signer) {
+      @put_off(:verdict(signature), until: :term(committee, verdict.term_start))
+    }
+
     return
   }
 

@@ -73,6 +73,12 @@ test "a result waits for the handover, even if its signers are a quorum of the t
   expect archive.outcome_of(game_in(5)) == :drawn
 }
 
+test "only a member's endorsement is kept waiting for the handover" {
+  waiting = verdict_votes([1, 4], verdict(second(), 5, :drawn))
+  archive = archive_after(waiting + verdict_votes([0, 5, 6], verdict(second(), 5, :drawn)))
+  expect archive.early.values() == [waiting]
+}
+
 test "a signature counts as soon as the joins up to its period have arrived" {
   var archive = archive_given(
     handover_votes([0, 1, 2], handover(first(), second()))
