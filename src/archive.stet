@@ -192,7 +192,8 @@ pub fn Archive.receive(edit self, take message: ArchiveMessage) {
   claim extends(@ledgers, old @ledgers) and is_part_of(old @register.circles, @register.circles)
 
   @heard = proof_only(@heard + [message])
-  var ready: List<ArchiveMessage> = [message]
+  milestone = @handle(message) else return
+  var ready = @early.swap_remove(milestone) else return
   while ready.pop() is some(next) {
     invariant every waiting in ready { @heard.has(waiting) }
     invariant extends(@ledgers, old @ledgers)

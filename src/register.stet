@@ -65,6 +65,9 @@ pub fn Register.term_in(self, committee: Committee, period: Period) -> read Term
   require committee < @circle.layout.committees, period <= @circle.period
   claim result.committee == committee and serves(@circles, result, period)
 
+  // Most signatures are for the latest term, which takes no search.
+  latest = @terms[committee].size - 1
+  if @terms[committee][latest].start <= period { return @terms[committee][latest] }
   @terms[committee][@terms[committee].partition_point(term => term.start <= period) - 1]
 }
 
