@@ -860,6 +860,7 @@ test "there's no call while every committee is behind" with scenarios {
     compromised: 2 of 2 committees
     results: 0 true, 0 forged, 6 undecided
     rescues: 1 called, 0 accepted
+    no stand-in: every committee was behind in 2 periods
     network: 133 sent, 0 lost, 0 repeated, in 501 ms
 
     """)
@@ -1060,6 +1061,7 @@ test "only the calls made after the warm-up are counted" with scenarios {
     compromised: 0 of 3 committees
     results: 4 true, 0 forged, 0 undecided
     rescues: 6 called, 0 accepted
+    no stand-in: every committee was behind in 1 period
     network: 1445 sent, 0 lost, 0 repeated, in 11 ms
 
     """)
@@ -1310,6 +1312,89 @@ test "usurpers forge after a handover to themselves that was true, and after a r
     results: 6 true, 4 forged, 4 undecided
     rescues: 2 called, 2 accepted
     network: 294 sent, 0 lost, 0 repeated, in 604 ms
+
+    """)
+}
+
+test "the report says when slow committees leave a stalled one with no stand-in" with scenarios {
+  options = "--servers 24 --committees 3 --regions 2 --colluders 3 --tactic stall --rejoins 20 "
+    + "--newcomers 0 --period 1 --rescue 1 --seed 3"
+  expect_output(options, """
+    24 founders in 3 committees, cuckoo rule, seed 3
+    3 colluders (stall), 20 rejoins, 0 honest newcomers
+
+    committee  size  handovers  rescued   worst share  in period  true  forged  undecided  status
+            0    12         18        0   1/8 = 12.5%          0     7       0          0  sound
+            1     6         13        0   1/4 = 25.0%          6     7       0          0  sound
+            2     6          8        5  2/2 = 100.0%         10     0       0          7  COMPROMISED in period 1, stalled after the term of period 9
+
+    compromised: 1 of 3 committees
+    results: 14 true, 0 forged, 7 undecided
+    rescues: 15 called, 5 accepted
+    no stand-in: every committee was behind in 11 periods
+    network: 6017 sent, 0 lost, 0 repeated, in 24 ms
+
+    """)
+}
+
+test "a lone committee that's behind has no stand-in" with scenarios {
+  options = "--servers 6 --committees 1 --colluders 2 --tactic stall --rejoins 1499 --newcomers 3 "
+    + "--rescue 2 --seed 1"
+  expect_output(options, """
+    6 founders in 1 committee, cuckoo rule, seed 1
+    2 colluders (stall), 1,499 rejoins, 3 honest newcomers
+
+    committee  size  handovers  rescued  worst share  in period  true  forged  undecided  status
+            0     9          0        0  2/6 = 33.3%          0     0       0       1503  COMPROMISED in period 0, stalled after the term of period 0
+
+    compromised: 1 of 1 committee
+    results: 0 true, 0 forged, 1503 undecided
+    rescues: 0 called, 0 accepted
+    no stand-in: every committee was behind in 1,295 periods
+    network: 26594 sent, 0 lost, 0 repeated, in 150201 ms
+
+    """)
+}
+
+test "periods with no stand-in aren't counted during the warm-up" with scenarios {
+  options = "--servers 12 --committees 3 --regions 2 --colluders 0 --newcomers 10 --period 1 "
+    + "--rescue 1 --warmup 7 --seed 42"
+  expect_output(options, """
+    12 founders in 3 committees, cuckoo rule, seed 42
+    0 colluders (lie), 0 rejoins, 10 honest newcomers
+    counted from period 7
+
+    committee  size  handovers  rescued  worst share  in period  true  forged  undecided  status
+            0     8          3        0  0/6 =  0.0%          7     1       0          0  sound
+            1     9          2        0  0/5 =  0.0%          7     2       0          0  sound
+            2     5          2        0  0/8 =  0.0%          7     1       0          0  sound
+
+    compromised: 0 of 3 committees
+    results: 4 true, 0 forged, 0 undecided
+    rescues: 8 called, 0 accepted
+    network: 1711 sent, 0 lost, 0 repeated, in 13 ms
+
+    """)
+}
+
+test "there's no line about stand-ins if every counted period had one" with scenarios {
+  options = "--servers 48 --committees 4 --colluders 12 --rejoins 60 --tactic stall --rescue 2 "
+    + "--warmup 70 --seed 3"
+  expect_output(options, """
+    48 founders in 4 committees, cuckoo rule, seed 3
+    12 colluders (stall), 60 rejoins, 20 honest newcomers
+    counted from period 70
+
+    committee  size  handovers  rescued   worst share  in period  true  forged  undecided  status
+            0    21          4        4  9/21 = 42.8%         74     0       0          3  COMPROMISED in period 0
+            1    16          9        0  3/16 = 18.7%         80     2       0          0  sound
+            2    17          6        0  1/18 =  5.5%         79     3       0          0  sound
+            3    14          2        0  3/15 = 20.0%         70     3       0          0  COMPROMISED in period 0
+
+    compromised: 2 of 4 committees
+    results: 8 true, 0 forged, 3 undecided
+    rescues: 4 called, 4 accepted
+    network: 41980 sent, 0 lost, 0 repeated, in 8004 ms
 
     """)
 }
