@@ -273,6 +273,57 @@ test "the printed report of a run with a warm-up agrees with the model" (
   with_tool(() => check_report(with_warmup(scenario)))
 }
 
+// The number on the report's `no stand-in:` line, or 0 if it has no such line.
+fn reported_without_stand_in(scenario: Scenario) -> Int {
+  output = run_command(arguments_for(scenario)).stdout
+  rest = output.cut_text("\nno stand-in: every committee was behind in ").1 else return 0
+  rest.cut(' ').0.to_int() else panic("the line has a number")
+}
+
+test "the periods with no stand-in agree with the model, on the quickest and the slowest networks" (
+  seed: u64,
+  rule: Rule,
+  tactic: Tactic,
+  do_all_arrive: Bool,
+) with scenarios {
+  plain = Scenario {
+    ..rescue_scenario(seed, rule, tactic),
+    period_length: if do_all_arrive { 1_000_000 } else { 0 },
+  }
+
+  scenario = each(plain, with_warmup(plain))
+  all_behind_in = model.expected_calling(simulation.run(scenario), do_all_arrive).all_behind_in
+  with_tool(() => {
+    expect reported_without_stand_in(scenario)
+      == all_behind_in.count(period => period >= (scenario.warmup else 0))
+  })
+}
+
+// A committee that ends up stalled has been behind ever since its handover was overdue.
+test "on any network, the report owns up to each period in which a stalled committee got no call" (
+  seed: u64,
+  rule: Rule,
+  tactic: Tactic,
+) with scenarios {
+  scenario = rescue_scenario(seed, rule, tactic)
+  patience = scenario.rescue_after else panic("the scenario has rescues")
+  run = simulation.run(scenario)
+  pleas = model.pleas_of(run)
+  var neglected = Set<Int>()
+  for committee, story in model.stories(run) {
+    due_in = story.stalled_in else continue
+    for period in due_in + patience..=run.joins.size {
+      is_called = pleas.any(plea => plea.period == period and plea.committee == committee)
+      if not is_called { neglected.add(period) }
+    }
+  }
+
+  without_calls = run.joins.count(join => pleas.all(plea => plea.period != join.period))
+  with_tool(() => {
+    expect neglected.size <= reported_without_stand_in(scenario) <= without_calls
+  })
+}
+
 // Committee 1 begins with 2 colluders of 8, and gains one more in period 2.
 test "a committee that touches exactly one third in a later period is reported" with scenarios {
   with_tool(() => {

@@ -120,10 +120,14 @@ fn stories_of(run: Simulation, periods: [List<u32>], pleas: [Plea]) -> List<Stor
   }
 }
 
-// The calls of a run in which all messages arrive before the next join, or else none do.
-pub fn expected_pleas(run: Simulation, patience: Int, do_all_arrive: Bool) -> List<Plea> {
+// The calls, and the periods that had none because every committee was behind.
+pub data Calling { pleas: List<Plea>, all_behind_in: List<Size> }
+
+// This is for a run in which all messages arrive before the next join, or else none do.
+pub fn expected_calling(run: Simulation, do_all_arrive: Bool) -> Calling {
+  patience = run.scenario.rescue_after else panic("the scenario has rescues")
   periods = positions_by_period(run)
-  var pleas = List<Plea>()
+  var pleas = List<Plea>(), all_behind_in = List<Size>()
   for period in 1..periods.size {
     missing = stories_of(run, periods[..period], pleas).map(story => {
       if do_all_arrive {
@@ -134,7 +138,11 @@ pub fn expected_pleas(run: Simulation, patience: Int, do_all_arrive: Bool) -> Li
     })
 
     is_behind = missing.map(due => due is some(due_in) and due_in <= period - patience)
-    if not is_behind.has(false) { continue }
+    if not is_behind.has(false) {
+      all_behind_in.push(period)
+      continue
+    }
+
     for committee, due in missing {
       if due is some(due_in) and is_behind[committee] {
         last = pleas.last_where(plea => plea.committee == committee and plea.due_in == due_in)
@@ -145,7 +153,7 @@ pub fn expected_pleas(run: Simulation, patience: Int, do_all_arrive: Bool) -> Li
     }
   }
 
-  pleas
+  Calling { pleas, all_behind_in }
 }
 
 fn story_of(run: Simulation, committee: Size, rosters: [Roster], rescued_in: [Size]) -> Story {

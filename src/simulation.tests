@@ -128,8 +128,7 @@ test "the calls agree with the model, on the quickest and the slowest networks" 
   }
 
   simulation = run(scenario)
-  patience = scenario.rescue_after else panic("the scenario has rescues")
-  expect model.pleas_of(simulation) == model.expected_pleas(simulation, patience, do_all_arrive)
+  expect model.pleas_of(simulation) == model.expected_calling(simulation, do_all_arrive).pleas
 }
 
 test "rescues cost no game its true result, and change no join or compromise" (
