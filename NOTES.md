@@ -55,6 +55,7 @@ With `--rescue N`, where N is at least 1:
 - A stand-in never decides another committee's game, and a rescue never clears "COMPROMISED".
 - No tactic signs a call, and a rescue changes nothing that colluders send.
 - The table's `rescued` column counts the handovers accepted from a stand-in, and `handovers` includes them. The `rescues:` line counts the calls and those handovers.
+- If there were periods in which every committee was behind, even a lone one, the next line counts them: `no stand-in: every committee was behind in 1,200 periods`, or `in 1 period`. Otherwise there's no such line. The log and the trace don't show those periods.
 - `--log` lists the calls right after their join, in order of committee.
 - Before a game's own chain, `--trace` shows every other chain on which that rests, directly or through further rescues. Each appears once, in order of committee, from its founders to the last term relied on.
 
@@ -65,5 +66,6 @@ With `--warmup N`:
 - `handovers` and `rescued` count the accepted handovers that were due in period N or later, whenever they were called or accepted.
 - The worst share is the largest from period N on, and of equals the earliest of those. Period N counts even if the members didn't change then.
 - `rescues:` counts the calls made in period N or later, whichever handover they're for. Its `accepted` is the total of the `rescued` column, so it leaves out a rescue of a handover that was due in the warm-up, even if its call is counted.
+- `no stand-in:` counts only the periods from N on, and is left out if there are none.
 - `--log` begins with period N's line.
 - The status, the `compromised:` line, the `network:` line and `--trace` cover the whole run, so a status or a trace may name a period before N.

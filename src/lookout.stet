@@ -1,5 +1,5 @@
 // The part of the simulator that notices when a committee is behind, and calls on a stand-in.
-import ./circle { Circle, Committee, Join }
+import ./circle { Circle, Committee, Join, Period }
 import ./ledger { Ledger }
 import ./register { Register }
 import ./statements { Call, Handover }
@@ -13,6 +13,8 @@ pub type Lookout {
   // It has its own, since the archive's lacks the joins that are still on their way.
   pub readonly register: Register,
   last_calls: Map<Committee, Call> = Map(),
+  // The periods in which every committee was behind, so that none could stand in.
+  pub readonly all_behind_in: List<Period> = [],
 }
 
 pub fn Lookout.new(patience: Patience, take founding: Circle) -> Lookout {
@@ -36,6 +38,7 @@ pub fn Lookout.make_calls(edit self, join: Join, ledgers: [Ledger]) -> List<Call
   @register.follow(join)
   overdue = List.filled_by(ledgers.size, committee => @overdue(committee, ledgers[committee]))
   is_behind = overdue.map(handover => handover is not none)
+  if not is_behind.has(false) { @all_behind_in.push(join.period) }
   var calls = List<Call>()
   for committee, missing in overdue {
     handover = missing else continue

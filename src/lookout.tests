@@ -61,4 +61,5 @@ test "nobody is called while all are behind, and then the search goes on where i
   scene.certify(1, due_in: 3)
   scene.certify(2, due_in: 2)
   expect scene.admit(0) == [(0, 1, 2)]
+  expect scene.lookout.all_behind_in == [4]
 }

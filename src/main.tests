@@ -209,7 +209,11 @@ fn check_report(scenario: Scenario) {
   has_rescues = scenario.rescue_after is not none
   from = scenario.warmup else 0
   first_row = if scenario.warmup is none { 4 } else { 5 }
-  expect lines.size == first_row + stories.size + 4 + Int(has_rescues)
+
+  // Who's behind is a matter of timing, so that's taken from the run, as the calls are.
+  all_behind =
+    run.lookout.map(lookout => lookout.all_behind_in.count(period => period >= from)) else 0
+  expect lines.size == first_row + stories.size + 4 + Int(has_rescues) + Int(all_behind > 0)
   expect lines[2] == if scenario.warmup is none { "" } else { "counted from period {from}" }
 
   // A stand-in may also outrun outgoing members who are only slow, which the model can't foresee.
@@ -240,6 +244,11 @@ fn check_report(scenario: Scenario) {
   if has_rescues {
     called = model.pleas_of(run).count(plea => plea.period >= from)
     expected.insert(2, "rescues: {called} called, {rescued.sum()} accepted")
+  }
+
+  if all_behind > 0 {
+    noun = if all_behind == 1 { "period" } else { "periods" }
+    expected.insert(3, "no stand-in: every committee was behind in {all_behind} {noun}")
   }
 
   expect lines.last_items(expected.size) == expected

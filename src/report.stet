@@ -125,15 +125,23 @@ fn totals(run: Simulation) -> Text {
   traffic = run.network.traffic
   "compromised: {compromised} of {run.watches.size.with_noun("committee", "committees")}\n"
     + "results: {results.join(", ")}\n"
-    + rescue_line(run)
+    + rescue_lines(run)
     + "network: {traffic.sent} sent, {traffic.lost} lost, {traffic.repeated} repeated, "
     + "in {run.network.now} ms\n"
 }
 
-fn rescue_line(run: Simulation) -> Text {
-  if run.scenario.rescue_after is none { return "" }
+fn rescue_lines(run: Simulation) -> Text {
+  lookout = run.lookout else return ""
   first = run.scenario.counted_from()
   called = run.calls.count(call => call.period >= first)
   accepted = run.archive.ledgers.sum(ledger => ledger.rescue_count(due_from: first))
-  "rescues: {called} called, {accepted} accepted\n"
+  var lines = "rescues: {called} called, {accepted} accepted\n"
+  periods = lookout.all_behind_in.count(period => period >= first)
+  if periods > 0 {
+    lines.add(
+      "no stand-in: every committee was behind in {periods.with_noun("period", "periods")}\n"
+    )
+  }
+
+  lines
 }

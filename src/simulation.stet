@@ -52,8 +52,8 @@ pub type Simulation {
   pub readonly network: Network<Letter>,
   pub readonly watches: List<Watch>,  // by committee
   pub readonly coalition: Coalition,
+  pub readonly lookout: Lookout?,
   honest: List<Server>,  // in the order of their ids, which follow the colluders'
-  lookout: Lookout?,
   // Each has its own stream, so that changing the games or the network doesn't change the joins.
   beacon: random.Rng,
   players: random.Rng,
