@@ -135,6 +135,14 @@ test "a term that has ended can't decide a game, whether or not that join has ar
   expect archive.outcome_of(game_in(5)) is none
 }
 
+test "an endorsement in an ended term's name doesn't count, even from a member who stayed on" {
+  handed_over = handover_votes([0, 1, 2], handover(first(), second()))
+  votes = verdict_votes([1, 2], verdict(second(), 5, :drawn))
+    + verdict_votes([3], verdict(first(), 5, :drawn))
+  archive = archive_after(each(handed_over + votes, votes + handed_over))
+  expect archive.outcome_of(game_in(5)) is none
+}
+
 test "a split vote decides nothing" {
   archive = archive_after(
     verdict_votes([0, 1], verdict(first(), 0, :drawn))

@@ -24,6 +24,19 @@ pub proof fn results_are_endorsed_by_real_members(run: Simulation, game: Game) {
   archive_has_only_true_circles(run)
 }
 
+// Each endorsement that's counted was signed in the name of the term that really serves in the
+// game's period. One that names an ended term never counts, even if its signer still serves.
+pub proof fn ended_terms_endorse_nothing(run: Simulation, game: Game) {
+  require game.committee < run.scenario.layout.committees
+  claim if run.archive.ledgers[game.committee].results.get(game) is some(certificate) {
+    run.truth.circles.get(game.period) is some(circle)
+      and certificate.statement.term_start == circle.term_starts[game.committee]
+      and has_verdict_signatures(run.archive.heard, certificate)
+  }
+
+  archive_has_only_true_circles(run)
+}
+
 // Every term in a chain is a real one, and so is every handover. Unless it was rescued, more than
 // two thirds of the committee's real members in the period before it signed it.
 pub proof fn chains_are_real(run: Simulation, committee: Committee) {
