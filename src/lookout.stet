@@ -35,12 +35,30 @@ pub fn Lookout.make_calls(edit self, join: Join, ledgers: [Ledger]) -> List<Call
       and call.stand_in.committee != call.handover.successor.committee
   }
 
+  // A committee that's behind goes without a call only in a period that's noted, and a period is
+  // noted only if every committee is behind.
+  claim if every committee, ledger in ledgers { @overdue(committee, ledger) is not none } {
+    @all_behind_in == old @all_behind_in + [join.period]
+  } else {
+    @all_behind_in == old @all_behind_in and every committee, ledger in ledgers {
+      if @overdue(committee, ledger) is some(handover) {
+        any call in result { call.handover.value == handover }
+      }
+    }
+  }
+
   @register.follow(join)
   overdue = List.filled_by(ledgers.size, committee => @overdue(committee, ledgers[committee]))
   is_behind = overdue.map(handover => handover is not none)
   if not is_behind.has(false) { @all_behind_in.push(join.period) }
   var calls = List<Call>()
   for committee, missing in overdue {
+    invariant every done in 0..committee {
+      if overdue[done] is some(handover) and is_behind.has(false) {
+        any call in calls { call.handover.value == handover }
+      }
+    }
+
     handover = missing else continue
     stand_in = next_not_behind(is_behind, after: @last_asked(handover)) else continue
     call = Call {
