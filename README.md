@@ -46,6 +46,8 @@ A game's result is *true* or *forged* according to whether it's how the game end
 
 A stall is for good, unless the run has `--rescue N`. Then a committee whose handover is N periods overdue *calls* on another, its *stand-in*, to certify that handover, and its waiting games go ahead. The report counts the calls and the rescued handovers, and a trace begins with the other committees' chains on which the game rests. A committee that's merely slow may be rescued too. NOTES.md has the rules.
 
+**A rescue can turn undecided games into forged ones.** A stand-in certifies a handover whoever the incoming members are, even if more than two thirds of them collude. `--servers 48 --committees 4 --colluders 20 --rejoins 200 --rule random --tactic usurp` has 154 true results, none forged and 67 undecided, because the committee that colluders capture stalls. With `--rescue 2` it goes on, and 47 of those undecided games are forged: 154 true, 47 forged and 20 undecided.
+
 Colluders need time to gather, so the opening periods flatter a long run. `--warmup N` leaves the periods before N out of the log, and out of the report's games, handovers, calls and worst shares. The run itself is the same. The status, the `compromised:` and `network:` lines and `--trace` still cover all of it. So a committee that was compromised during the warm-up is reported, even if its worst share since then is under one third.
 
 The default run takes about 4 s and 30 MB. Nothing refuses a run that's too large for the machine, and these cost the most:
@@ -74,7 +76,7 @@ A committee's *term* lasts from one change of its members to the next. Its *chai
 
 These hold in every run, whatever the network delays, repeats or reorders, however many servers collude, and whatever they sign with their own keys (src/guarantees.stet):
 
-- Every result in the archive was endorsed by more than two thirds of the real members of the game's committee in the game's period, even if it's compromised. Nobody else is counted, so no server's endorsement counts for two committees in one period.
+- Every result in the archive was endorsed by more than two thirds of the real members of the game's committee in the game's period, even if it's compromised. Nobody else is counted, so no server's endorsement counts for two committees in one period. Nor does one count in the name of any term but the one that really serves then.
 - A game's result is how it ended, unless colluders were more than two thirds of those members. So a committee that has never been compromised has no false result.
 - Every membership in a chain is the real one. Each handover leads from one real term to the very next, and is dated when that began. It was either signed by more than two thirds of the real outgoing members, or rescued.
 - The simulator calls only for a real handover, and only on a real term. Every rescue answers such a call, which more than two thirds of the stand-in's real members in the call's period signed. The stand-in is another committee, whose own chain has reached that term.
@@ -100,6 +102,7 @@ The proofs stop there. They don't rule out a false result: colluders who are mor
 ## What's only tested
 
 - That a committee decides every game until it's compromised. That takes the network to deliver each letter, the servers to sign once they may, and the archive to offer each complete certificate to its ledger.
+- That under `lie` or `usurp` a game is forged whenever colluders are above two thirds of its committee in its period and the chain reaches that term, and only if the chain does.
 - That a false alarm is harmless: a game that gets its true result without `--rescue` gets it with it.
 - That a called handover is certified if the stand-in's chain reaches its term and under a third of that term collude, and that the waiting games then go ahead.
 - Which committees are behind, which handover is called, where the search for its stand-in begins, and who's sent the call.

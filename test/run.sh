@@ -50,3 +50,12 @@ expect_line rescued '^period [0-9]+: rescued in period '
 "$PROGRAM" --rejoins 200 --period 10 --delay 200 --loss 20 --rescue 1 > alarmed
 expect_line alarmed '^rescues: [1-9][0-9]* called'
 expect_line alarmed '^results: 221 true, 0 forged, 0 undecided$'
+
+# A rescue turns 47 undecided games into forged ones, and other seeds fare no better.
+usurpers="--servers 48 --committees 4 --colluders 20 --rejoins 200 --rule random --tactic usurp"
+"$PROGRAM" $usurpers > stalled
+expect_line stalled '^results: 154 true, 0 forged, 67 undecided$'
+for seed in $(seq 1 40); do "$PROGRAM" $usurpers --rescue 2 --seed "$seed" > "usurped-$seed"; done
+expect_line usurped-1 '^results: 154 true, 47 forged, 20 undecided$'
+awk '/^results: / { forged += $4 } END { print forged }' usurped-* > forged
+expect_line forged '^1482$'
