@@ -46,9 +46,14 @@ A game's result is *true* or *forged* according to whether it's how the game end
 
 A stall is for good, unless the run has `--rescue N`. Then a committee whose handover is N periods overdue *calls* on another, its *stand-in*, to certify that handover, and its waiting games go ahead. The report counts the calls and the rescued handovers, and a trace begins with the other committees' chains on which the game rests. A committee that's merely slow may be rescued too. NOTES.md has the rules.
 
+**Rescues can't help a community whose handovers all fall due faster than they're certified.** A committee with a handover that's N periods overdue is *behind*, whether it's stalled or only slow, and can't stand in. While every committee is behind, nothing is called, and the report counts those periods on a `no stand-in:` line, which it leaves out if there are none. With `--delay 1000`, the run above that left 21 games undecided leaves 411, as many as with no rescue, though thirteen committees are sound:
+
+    rescues: 169 called, 1 accepted
+    no stand-in: every committee was behind in 3,004 periods
+
 **A rescue can turn undecided games into forged ones.** A stand-in certifies a handover whoever the incoming members are, even if more than two thirds of them collude. `--servers 48 --committees 4 --colluders 20 --rejoins 200 --rule random --tactic usurp` has 154 true results, none forged and 67 undecided, because the committee that colluders capture stalls. With `--rescue 2` it goes on, and 47 of those undecided games are forged: 154 true, 47 forged and 20 undecided.
 
-Colluders need time to gather, so the opening periods flatter a long run. `--warmup N` leaves the periods before N out of the log, and out of the report's games, handovers, calls and worst shares. The run itself is the same. The status, the `compromised:` and `network:` lines and `--trace` still cover all of it. So a committee that was compromised during the warm-up is reported, even if its worst share since then is under one third.
+Colluders need time to gather, so the opening periods flatter a long run. `--warmup N` leaves the periods before N out of the log, and out of the report's games, handovers, calls, periods with no stand-in and worst shares. The run itself is the same. The status, the `compromised:` and `network:` lines and `--trace` still cover all of it. So a committee that was compromised during the warm-up is reported, even if its worst share since then is under one third.
 
 The default run takes about 4 s and 30 MB. Nothing refuses a run that's too large for the machine, and these cost the most:
 
@@ -94,7 +99,7 @@ These hold of the parts:
 - Every signature that the archive counts really arrived, and no later message changes an accepted handover or result.
 - A committee's record in the archive takes each complete certificate that it's offered, if that fits its chain, and takes no other. A result fits if it's the game's first, and comes from the chain's term for that period. A handover fits if it follows the chain's last term and last result, and comes from that term or a stand-in (src/ledger.stet).
 - While a committee is under one third dishonest, any two groups of more than two thirds of it share an honest member.
-- Given which committees are behind, the search for a stand-in finds the next that isn't, and fails only if all are.
+- Given which committees are behind, the search for a stand-in finds the next that isn't, and fails only if all are. Each that's behind gets a call unless all are, and a period is noted as having no stand-in exactly when all are.
 - Given each committee's dishonest share, the colluder who's chosen to rejoin is one of those who sit where it's smallest.
 
 The proofs stop there. They don't rule out a false result: colluders who are more than two thirds of a committee can forge its games. Nor do they show that any game is decided or any handover certified, that a run ends, or that it never panics. Indexes and overflow that aren't proved safe are checked as it runs. The proofs assume that signatures can't be faked, and that only the simulator sends joins, game reports and calls.
@@ -111,8 +116,8 @@ The proofs stop there. They don't rule out a false result: colluders who are mor
 - That the committees begin equal in size, give or take one, and that one begins a new term only if its members changed.
 - That places, outcomes and the order of joins are random, and that for one seed the joins don't depend on the tactic, the games or the network.
 - That the network loses and delays messages as the options say, and holds only one copy of each at a time.
-- That a warm-up changes no join, call or result, and which games, handovers and calls it leaves out.
+- That a warm-up changes no join, call or result, and which games, handovers, calls and periods with no stand-in it leaves out.
 - The colluders' tactics, and that the colluder who's chosen is the one who rejoins.
 - The options, and the rest of what's printed: the report's figures, periods and layout, whether a status says "stalled", the log and the trace.
 
-Whole runs on random small communities and bad networks are compared with a plain model (src/model.tests), and so are the report, the log and the trace that the command prints for them. src/protocol.tests replays such runs with letters in any order and colluders who sign false handovers and verdicts, and checks each honest signature as it's sent. With any number of colluders, who may sign for terms that have ended or never were, it checks that the archive accepts exactly what the real members certified. It does the same with calls, including ones that have two committees call on each other, and ones that colluders make up. The model works out the calls for itself only where every message arrives before the next join, or none does. slow/rescue.sh, which the gate doesn't run, tries rescues on twelve long runs. Whether the cuckoo rule keeps a committee under one third is a matter of chance, which the simulator measures and nothing guarantees.
+Whole runs on random small communities and bad networks are compared with a plain model (src/model.tests), and so are the report, the log and the trace that the command prints for them. src/protocol.tests replays such runs with letters in any order and colluders who sign false handovers and verdicts, and checks each honest signature as it's sent. With any number of colluders, who may sign for terms that have ended or never were, it checks that the archive accepts exactly what the real members certified. It does the same with calls, including ones that have two committees call on each other, and ones that colluders make up. The model works out the calls, and the periods with no stand-in, for itself only where every message arrives before the next join, or none does. slow/rescue.sh, which the gate doesn't run, tries rescues on twelve long runs, and on one whose network is too slow for them. Whether the cuckoo rule keeps a committee under one third is a matter of chance, which the simulator measures and nothing guarantees.
