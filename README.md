@@ -55,6 +55,8 @@ A stall is for good, unless the run has `--rescue N`. Then a committee whose han
 
 Colluders need time to gather, so the opening periods flatter a long run. `--warmup N` leaves the periods before N out of the log, and out of the report's games, handovers, calls, periods with no stand-in and worst shares. The run itself is the same. The status, the `compromised:` and `network:` lines and `--trace` still cover all of it. So a committee that was compromised during the warm-up is reported, even if its worst share since then is under one third.
 
+**A true result may have waited any length of time.** A run goes on until every message has arrived, so the results don't show whether the community kept up with its joins. To see that, compare the time on the `network:` line, which is when the work ended, with that of the last join, which is the number of joins times `--period`. The default run's 620 joins are 100 ms apart, so its last is at 62 s, and its work ends `in 62444 ms`. `--delay 1000` reports the same 621 true results, but its work ends `in 166613 ms`, at 167 s. The 105 s after the last join are its backlog.
+
 The default run takes about 4 s and 30 MB. Nothing refuses a run that's too large for the machine, and these cost the most:
 
 | Cost | Example |

@@ -59,3 +59,9 @@ for seed in $(seq 1 40); do "$PROGRAM" $usurpers --rescue 2 --seed "$seed" > "us
 expect_line usurped-1 '^results: 154 true, 47 forged, 20 undecided$'
 awk '/^results: / { forged += $4 } END { print forged }' usurped-* > forged
 expect_line forged '^1482$'
+
+# Only the time shows that a community can't keep up with its joins, the last of which is at 62 s.
+"$PROGRAM" --delay 1000 > backlog
+expect_line backlog '^results: 621 true, 0 forged, 0 undecided$'
+expect_line backlog '^network: .* in 166613 ms$'
+expect_line default '^network: .* in 62444 ms$'
