@@ -57,14 +57,17 @@ Colluders need time to gather, so the opening periods flatter a long run. `--war
 
 **A true result may have waited any length of time.** A run goes on until every message has arrived, so the results don't show whether the community kept up with its joins. To see that, compare the time on the `network:` line, which is when the work ended, with that of the last join, which is the number of joins times `--period`. The default run's 620 joins are 100 ms apart, so its last is at 62 s, and its work ends `in 62444 ms`. `--delay 1000` reports the same 621 true results, but its work ends `in 166613 ms`, at 167 s. The 105 s after the last join are its backlog.
 
-The default run takes about 4 s and 30 MB. Nothing refuses a run that's too large for the machine, and these cost the most:
+The default run takes about 4 s and 30 MB. No run is refused for its size, and one that runs out of memory stops without a report. These cost the most:
 
 | Cost | Example |
 |-|-|
 | Each server has its own copy of the circle, so memory grows with the square of their number. | `--servers 8192 --committees 128` takes 700 MB, and a tenth of a second for each join. |
 | In a handover, each outgoing member writes to each incoming one, so large committees are slow. | `--servers 8192`, in the default 16 committees, takes 1 GB, and 5 s for each join. |
 | Every copy of a message is delivered, and at the worst loss there are a hundred of each. | `--loss 99` takes 14 minutes and 800 MB. |
-| Every result is kept, and so is every handover that a stalled committee waits for. | `--games 1000` takes 3 GB, and `--tactic stall --rejoins 20000` takes 1.4 GB. |
+| Every result is kept, and so is every handover and endorsement that waits on a stalled committee. | `--games 1000` takes 3 GB, and `--tactic stall --rejoins 20000` takes 1.4 GB. |
+| When joins outrun messages, the messages pile up. | `--rejoins 3000 --period 0` takes 1.4 GB, against about 80 MB at the default period. |
+| Newcomers make the committees larger for good. | `--newcomers 2000` sends 353 million messages, against the default run's 16 million. |
+| Each false alarm, which is a call for a committee that's only slow, costs about as many messages as a handover. | `--period 20` sends 16 million messages, and 44 million with `--rescue 1`. |
 
 ## How it works
 
