@@ -1,7 +1,7 @@
 # Notes
 
 ## Open questions about the spec
-- Should `--warmup` hide a compromise that happened during the warm-up? Its ticket says that the report "leaves out the periods before N", but doesn't name the status column or the `compromised:` line, and SPEC.md says that any committee that reaches one third is reported. So rule 6 stands, and both cover the whole run. A row can therefore say "COMPROMISED in period 0" beside a worst share of under one third.
+None.
 
 ## Rules that must always hold
 1. Every server belongs to exactly one committee in each period.
@@ -68,4 +68,4 @@ With `--warmup N`:
 - `rescues:` counts the calls made in period N or later, whichever handover they're for. Its `accepted` is the total of the `rescued` column, so it leaves out a rescue of a handover that was due in the warm-up, even if its call is counted.
 - `no stand-in:` counts only the periods from N on, and is left out if there are none.
 - `--log` begins with period N's line.
-- The status, the `compromised:` line, the `network:` line and `--trace` cover the whole run, so a status or a trace may name a period before N.
+- The status, the `compromised:` line, the `network:` line and `--trace` cover the whole run, so a status or a trace may name a period before N. A warm-up never hides a compromise, and there's no second count of compromises for the periods after it.
