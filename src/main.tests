@@ -4,7 +4,27 @@ import ./model { Fate, Story, rescue_scenario, small_scenario, with_warmup }
 import ./simulation { Simulation }
 import ./statements { Call, Played }
 
-fn with_tool(scene: fn()) { scenarios.run(main, autostart: false, scene) }
+pub fn with_tool(scene: fn()) { scenarios.run(main, autostart: false, scene) }
+
+pub fn arguments_for(scenario: Scenario) -> Text {
+  layout = scenario.layout
+  "--servers {scenario.founders} --committees {layout.committees} "
+    + "--regions {layout.regions_per_committee} --rule {layout.rule.name} "
+    + "--colluders {scenario.colluders} --tactic {scenario.tactic.name} "
+    + "--rejoins {scenario.rejoins} --newcomers {scenario.newcomers} "
+    + "--games {scenario.games_per_period} --period {scenario.period_length} "
+    + "--delay {scenario.conditions.max_delay} --loss {scenario.conditions.loss} "
+    + "--seed {scenario.seed}"
+    + (scenario.rescue_after.map(patience => " --rescue {patience}") else "")
+    + (scenario.warmup.map(period => " --warmup {period}") else "")
+}
+
+// Checks all that the command prints, on a network that's quick and loses nothing.
+pub fn expect_output(options: Str, stdout: Str) {
+  with_tool(() => {
+    expect run_command("{options} --delay 1 --loss 0") == CommandResult { stdout }
+  })
+}
 
 // One committee of 4, then 5. The join takes an announcement and 4 signatures to 6 nodes each, and
 // the games take a report and an endorsement for each of 4 + 5 members.
@@ -25,55 +45,6 @@ test "a small run, whose messages can be counted by hand" with scenarios {
       network: 48 sent, 0 lost, 0 repeated, in 103 ms
 
       """
-  })
-}
-
-// With one committee, the share is the same in every period.
-test "what colluders achieve at, and just short of, one third and two thirds" with scenarios {
-  (arguments, results, status) = each(
-    ("--colluders 1", "4 true, 0 forged, 0 undecided", "sound"),
-    ("--colluders 2", "0 true, 0 forged, 4 undecided", "COMPROMISED in period 0"),
-    ("--colluders 4", "0 true, 0 forged, 4 undecided", "COMPROMISED in period 0"),
-    ("--colluders 5", "0 true, 4 forged, 0 undecided", "COMPROMISED in period 0"),
-    ("--colluders 1 --tactic stall", "4 true, 0 forged, 0 undecided", "sound"),
-    ("--colluders 6 --tactic stall", "0 true, 0 forged, 4 undecided", "COMPROMISED in period 0"),
-  )
-  with_tool(() => {
-    output = run_command("--servers 6 --committees 1 --rejoins 3 --newcomers 0 {arguments}").stdout
-    expect output.contains("\nresults: {results}\n") and output.contains("  {status}\n")
-  })
-}
-
-test "a committee whose handover is withheld never votes again, though it recovers" with scenarios {
-  with_tool(() => {
-    output = run_command(
-      "--servers 3 --committees 1 --colluders 1 --tactic stall --rejoins 0 --newcomers 3"
-    ).stdout
-    expect output.contains("COMPROMISED in period 0, stalled after the term of period 0\n")
-    expect output.contains("results: 0 true, 0 forged, 4 undecided\n")
-  })
-}
-
-test "usurpers with over two thirds forge only their own term's games, and then stall"
-    with scenarios {
-  with_tool(() => {
-    options = "--servers 4 --committees 1 --rejoins 0 --newcomers 9 --tactic usurp"
-    output = run_command("{options} --colluders 3").stdout
-    expect output.contains("COMPROMISED in period 0, stalled after the term of period 0\n")
-    expect output.contains("results: 0 true, 1 forged, 9 undecided\n")
-
-    // With only half, they hold up results until the third newcomer thins them out.
-    expect run_command("{options} --colluders 2").stdout.contains("7 true, 0 forged, 3 undecided\n")
-  })
-}
-
-test "three usurpers can't decide a game for a committee of thirteen" with scenarios {
-  with_tool(() => {
-    options = "--servers 4 --committees 1 --colluders 3 --rejoins 0 --newcomers 9 --tactic usurp"
-    expect run_command("{options} --trace 10").stdout.starts_with(
-      "period 0: committee 0 is founded by 0 1 2 3\n"
-        + "period 9: game 10 ended 1-0, and committee 0 left it undecided\n\n"
-    )
   })
 }
 
@@ -156,19 +127,6 @@ test "options that make no sense are refused" with scenarios {
     result = run_command(arguments)
     expect result.exit_code == 2 and result.stdout == "" and result.stderr.contains(complaint)
   })
-}
-
-fn arguments_for(scenario: Scenario) -> Text {
-  layout = scenario.layout
-  "--servers {scenario.founders} --committees {layout.committees} "
-    + "--regions {layout.regions_per_committee} --rule {layout.rule.name} "
-    + "--colluders {scenario.colluders} --tactic {scenario.tactic.name} "
-    + "--rejoins {scenario.rejoins} --newcomers {scenario.newcomers} "
-    + "--games {scenario.games_per_period} --period {scenario.period_length} "
-    + "--delay {scenario.conditions.max_delay} --loss {scenario.conditions.loss} "
-    + "--seed {scenario.seed}"
-    + (scenario.rescue_after.map(patience => " --rescue {patience}") else "")
-    + (scenario.warmup.map(period => " --warmup {period}") else "")
 }
 
 fn count_of(story: Story, fate: Fate, from: Int) -> Int {
@@ -330,17 +288,6 @@ test "on any network, the report owns up to each period in which a stalled commi
   without_calls = run.joins.count(join => pleas.all(plea => plea.period != join.period))
   with_tool(() => {
     expect neglected.size <= reported_without_stand_in(scenario) <= without_calls
-  })
-}
-
-// Committee 1 begins with 2 colluders of 8, and gains one more in period 2.
-test "a committee that touches exactly one third in a later period is reported" with scenarios {
-  with_tool(() => {
-    output = run_command(
-      "--servers 16 --committees 2 --colluders 3 --rejoins 6 --newcomers 4 --rule random"
-    ).stdout
-    expect output.contains("3/9 = 33.3%") and output.contains("  COMPROMISED in period 2\n")
-    expect output.contains("\ncompromised: 1 of 2 committees\n")
   })
 }
 
@@ -573,174 +520,6 @@ test "a trace of a long run, in which the committees keep rescuing each other" w
   })
 
   check_rescued_trace(run, run.played[each(27..=30)])
-}
-
-// Checks all that the command prints, on a network that's quick and loses nothing.
-fn expect_output(options: Str, stdout: Str) {
-  with_tool(() => {
-    expect run_command("{options} --delay 1 --loss 0") == CommandResult { stdout }
-  })
-}
-
-test "usurpers' handover is refused, and their committee stalls" with scenarios {
-  options = "--servers 4 --committees 1 --colluders 3 --rejoins 0 --newcomers 9 --tactic usurp "
-    + "--trace 10"
-  expect_output(options, """
-    period 0: committee 0 is founded by 0 1 2 3
-    period 9: game 10 ended 1-0, and committee 0 left it undecided
-
-    4 founders in 1 committee, cuckoo rule, seed 1
-    3 colluders (usurp), 0 rejoins, 9 honest newcomers
-
-    committee  size  handovers  worst share  in period  true  forged  undecided  status
-            0    13          0  3/4 = 75.0%          0     0       1          9  COMPROMISED in period 0, stalled after the term of period 0
-
-    compromised: 1 of 1 committee
-    results: 0 true, 1 forged, 9 undecided
-    network: 224 sent, 0 lost, 0 repeated, in 901 ms
-
-    """)
-}
-
-test "usurpers who reach two thirds in a later period forge nothing after it" with scenarios {
-  options = "--servers 48 --committees 4 --colluders 20 --rejoins 200 --rule random --tactic usurp"
-  expect_output(options, """
-    48 founders in 4 committees, random rule, seed 1
-    20 colluders (usurp), 200 rejoins, 20 honest newcomers
-
-    committee  size  handovers    worst share  in period  true  forged  undecided  status
-            0    10         92   9/15 = 60.0%          8    46       0         10  COMPROMISED in period 0
-            1    18        100   6/13 = 46.1%          3    53       0          2  COMPROMISED in period 0
-            2    11         73   4/12 = 33.3%          0    55       0          0  COMPROMISED in period 0
-            3    29         10  20/28 = 71.4%         73     0       0         55  COMPROMISED in period 0, stalled after the term of period 21
-
-    compromised: 4 of 4 committees
-    results: 154 true, 0 forged, 67 undecided
-    network: 63285 sent, 0 lost, 0 repeated, in 22002 ms
-
-    """)
-}
-
-test "usurpers whose list is the true one hand over like anyone else" with scenarios {
-  options =
-    "--servers 8 --committees 2 --regions 4 --colluders 3 --rejoins 3 --newcomers 0 --games 2 "
-      + "--tactic usurp --seed 43 --log --trace 3"
-  expect_output(options, """
-    period 0: the founding
-      game 1 ended 1-0, and committee 0 FORGED 0-1, by 3 of 4
-      game 2 ended 1/2-1/2, and committee 1 certified it, by 3 of 4
-    period 1: colluder 0 lands in committee 0 and displaces 1; handovers due: 0 1
-      game 3 ended 0-1, and committee 0 FORGED 1-0, by 3 of 3
-      game 4 ended 1/2-1/2, and committee 1 certified it, by 4 of 5
-    period 2: colluder 0 lands in committee 0 and displaces 0; handovers due: none
-      game 5 ended 1-0, and committee 0 FORGED 0-1, by 3 of 3
-      game 6 ended 0-1, and committee 1 certified it, by 4 of 5
-    period 3: colluder 0 lands in committee 1 and displaces 1; handovers due: 0 1
-      game 7 ended 0-1, and committee 0 left it undecided
-      game 8 ended 1-0, and committee 1 certified it, by 5 of 6
-
-    period 0: committee 0 is founded by 0 1 2 4
-    period 1: handed over by 3 of 4; in: none; out: 4
-    period 1: game 3 ended 0-1, and committee 0 FORGED 1-0, by 3 of 3
-    endorsers: 0 1 2
-
-    8 founders in 2 committees, cuckoo rule, seed 43
-    3 colluders (usurp), 3 rejoins, 0 honest newcomers
-
-    committee  size  handovers   worst share  in period  true  forged  undecided  status
-            0     2          1  3/3 = 100.0%          1     0       3          1  COMPROMISED in period 0, stalled after the term of period 1
-            1     6          2   1/6 = 16.6%          3     4       0          0  sound
-
-    compromised: 1 of 2 committees
-    results: 4 true, 3 forged, 1 undecided
-    network: 178 sent, 0 lost, 0 repeated, in 303 ms
-
-    """)
-}
-
-test "liars forge a game only while they're over two thirds" with scenarios {
-  options = "--servers 4 --committees 1 --colluders 3 --rejoins 0 --newcomers 9 --tactic lie --log"
-  expect_output(options, """
-    period 0: the founding
-      game 1 ended 1-0, and committee 0 FORGED 0-1, by 3 of 4
-    period 1: newcomer 4 lands in committee 0 and displaces 0; handovers due: 0
-      game 2 ended 1/2-1/2, and committee 0 left it undecided
-    period 2: newcomer 5 lands in committee 0 and displaces 1; handovers due: 0
-      game 3 ended 1/2-1/2, and committee 0 left it undecided
-    period 3: newcomer 6 lands in committee 0 and displaces 0; handovers due: 0
-      game 4 ended 1-0, and committee 0 left it undecided
-    period 4: newcomer 7 lands in committee 0 and displaces 1; handovers due: 0
-      game 5 ended 0-1, and committee 0 left it undecided
-    period 5: newcomer 8 lands in committee 0 and displaces 1; handovers due: 0
-      game 6 ended 1/2-1/2, and committee 0 left it undecided
-    period 6: newcomer 9 lands in committee 0 and displaces 2; handovers due: 0
-      game 7 ended 1-0, and committee 0 certified it, by 7 of 10
-    period 7: newcomer 10 lands in committee 0 and displaces 1; handovers due: 0
-      game 8 ended 1/2-1/2, and committee 0 certified it, by 8 of 11
-    period 8: newcomer 11 lands in committee 0 and displaces 0; handovers due: 0
-      game 9 ended 1-0, and committee 0 certified it, by 9 of 12
-    period 9: newcomer 12 lands in committee 0 and displaces 0; handovers due: 0
-      game 10 ended 1-0, and committee 0 certified it, by 9 of 13
-
-    4 founders in 1 committee, cuckoo rule, seed 1
-    3 colluders (lie), 0 rejoins, 9 honest newcomers
-
-    committee  size  handovers  worst share  in period  true  forged  undecided  status
-            0    13          9  3/4 = 75.0%          0     4       1          5  COMPROMISED in period 0
-
-    compromised: 1 of 1 committee
-    results: 4 true, 1 forged, 5 undecided
-    network: 1040 sent, 0 lost, 0 repeated, in 903 ms
-
-    """)
-}
-
-test "usurpers with exactly two thirds keep the committee going" with scenarios {
-  options = "--servers 6 --committees 1 --colluders 4 --rejoins 0 --newcomers 7 --tactic usurp "
-    + "--trace 8"
-  expect_output(options, """
-    period 0: committee 0 is founded by 0 1 2 3 4 5
-    period 1: handed over by 5 of 6; in: 6; out: none
-    period 2: handed over by 5 of 7; in: 7; out: none
-    period 3: handed over by 6 of 8; in: 8; out: none
-    period 4: handed over by 7 of 9; in: 9; out: none
-    period 5: handed over by 7 of 10; in: 10; out: none
-    period 6: handed over by 8 of 11; in: 11; out: none
-    period 7: handed over by 9 of 12; in: 12; out: none
-    period 7: game 8 ended 1/2-1/2, and committee 0 certified it, by 9 of 13
-    endorsers: 4 5 6 7 8 9 10 11 12
-
-    6 founders in 1 committee, cuckoo rule, seed 1
-    4 colluders (usurp), 0 rejoins, 7 honest newcomers
-
-    committee  size  handovers  worst share  in period  true  forged  undecided  status
-            0    13          7  4/6 = 66.6%          0     1       0          7  COMPROMISED in period 0
-
-    compromised: 1 of 1 committee
-    results: 1 true, 0 forged, 7 undecided
-    network: 1090 sent, 0 lost, 0 repeated, in 703 ms
-
-    """)
-}
-
-test "stallers with one third stop the first handover" with scenarios {
-  options = "--servers 6 --committees 1 --colluders 2 --rejoins 0 --newcomers 3 --tactic stall "
-    + "--trace 4"
-  expect_output(options, """
-    period 0: committee 0 is founded by 0 1 2 3 4 5
-    period 3: game 4 ended 1-0, and committee 0 left it undecided
-
-    6 founders in 1 committee, cuckoo rule, seed 1
-    2 colluders (stall), 0 rejoins, 3 honest newcomers
-
-    committee  size  handovers  worst share  in period  true  forged  undecided  status
-            0     9          0  2/6 = 33.3%          0     0       0          4  COMPROMISED in period 0, stalled after the term of period 0
-
-    compromised: 1 of 1 committee
-    results: 0 true, 0 forged, 4 undecided
-    network: 93 sent, 0 lost, 0 repeated, in 301 ms
-
-    """)
 }
 
 test "joins that all come at once" with scenarios {
