@@ -33,6 +33,7 @@ test "options that make no sense are refused" with scenarios {
     ("--committees 0", "--committees"),
     ("--regions 0", "--regions"),
     ("--rejoins 2 --newcomers 1 --games 2 --trace 9", "--trace is past the last game"),
+    ("--games 0 --trace 1", "--trace is past the last game"),
     ("--trace 0", "--trace"),
     ("--loss 100", "--loss"),
     ("--delay 0", "--delay"),

@@ -106,3 +106,88 @@ test "joins that all come at once" with scenarios {
 
     """)
 }
+
+test "a run with no games still hands over" with scenarios {
+  options = "--servers 9 --committees 3 --regions 2 --colluders 2 --rejoins 3 --newcomers 1 "
+    + "--games 0 --log"
+  expect_output(options, """
+    period 0: the founding
+    period 1: colluder 0 lands in committee 2 and displaces 1; handovers due: 0 1 2
+    period 2: colluder 1 lands in committee 2 and displaces 1; handovers due: 0 1 2
+    period 3: colluder 0 lands in committee 1 and displaces 3; handovers due: 0 1 2
+    period 4: newcomer 9 lands in committee 1 and displaces 1; handovers due: 1 2
+
+    9 founders in 3 committees, cuckoo rule, seed 1
+    2 colluders (lie), 3 rejoins, 1 honest newcomer
+
+    committee  size  handovers   worst share  in period  true  forged  undecided  status
+            0     3          3   1/3 = 33.3%          0     0       0          0  COMPROMISED in period 0
+            1     1          4  1/1 = 100.0%          3     0       0          0  COMPROMISED in period 0
+            2     6          4   1/3 = 33.3%          1     0       0          0  COMPROMISED in period 1
+
+    compromised: 3 of 3 committees
+    results: 0 true, 0 forged, 0 undecided
+    network: 186 sent, 0 lost, 0 repeated, in 402 ms
+
+    """)
+}
+
+test "a lone server certifies its own games" with scenarios {
+  options = "--servers 1 --committees 1 --colluders 0 --rejoins 5 --newcomers 0 --games 2 --log "
+    + "--trace 2"
+  expect_output(options, """
+    period 0: the founding
+      game 1 ended 1-0, and committee 0 certified it, by 1 of 1
+      game 2 ended 1/2-1/2, and committee 0 certified it, by 1 of 1
+
+    period 0: committee 0 is founded by 0
+    period 0: game 2 ended 1/2-1/2, and committee 0 certified it, by 1 of 1
+    endorsers: 0
+
+    1 founder in 1 committee, cuckoo rule, seed 1
+    0 colluders (lie), 0 rejoins, 0 honest newcomers
+
+    committee  size  handovers  worst share  in period  true  forged  undecided  status
+            0     1          0  0/1 =  0.0%          0     2       0          0  sound
+
+    compromised: 0 of 1 committee
+    results: 2 true, 0 forged, 0 undecided
+    network: 4 sent, 0 lost, 0 repeated, in 2 ms
+
+    """)
+}
+
+test "the largest seed, with more games in a period than committees" with scenarios {
+  options = "--servers 11 --committees 3 --regions 2 --colluders 1 --rejoins 1 --newcomers 1 "
+    + "--games 4 --seed 18446744073709551615 --log"
+  expect_output(options, """
+    period 0: the founding
+      game 1 ended 1-0, and committee 0 certified it, by 3 of 4
+      game 2 ended 0-1, and committee 1 certified it, by 3 of 4
+      game 3 ended 0-1, and committee 2 certified it, by 3 of 3
+      game 4 ended 1-0, and committee 0 certified it, by 3 of 4
+    period 1: newcomer 11 lands in committee 0 and displaces 2; handovers due: 0 1
+      game 5 ended 1/2-1/2, and committee 1 certified it, by 5 of 6
+      game 6 ended 0-1, and committee 2 certified it, by 3 of 3
+      game 7 ended 1-0, and committee 0 certified it, by 3 of 3
+      game 8 ended 1-0, and committee 1 certified it, by 5 of 6
+    period 2: colluder 0 lands in committee 2 and displaces 1; handovers due: 0 1 2
+      game 9 ended 1-0, and committee 2 left it undecided
+      game 10 ended 1/2-1/2, and committee 0 certified it, by 3 of 4
+      game 11 ended 1/2-1/2, and committee 1 certified it, by 4 of 5
+      game 12 ended 1-0, and committee 2 left it undecided
+
+    11 founders in 3 committees, cuckoo rule, seed 18446744073709551615
+    1 colluder (lie), 1 rejoin, 1 honest newcomer
+
+    committee  size  handovers  worst share  in period  true  forged  undecided  status
+            0     4          2  1/4 = 25.0%          0     4       0          0  sound
+            1     5          2  1/6 = 16.6%          1     4       0          0  sound
+            2     3          1  1/3 = 33.3%          2     2       0          2  COMPROMISED in period 2
+
+    compromised: 1 of 3 committees
+    results: 10 true, 0 forged, 2 undecided
+    network: 235 sent, 0 lost, 0 repeated, in 203 ms
+
+    """)
+}

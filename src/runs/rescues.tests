@@ -371,3 +371,22 @@ test "usurpers forge after a handover to themselves that was true, and after a r
 
     """)
 }
+
+test "a handover that isn't yet overdue at the last join is never called" with scenarios {
+  options = "--servers 10 --committees 2 --regions 3 --colluders 2 --tactic stall --rejoins 0 "
+    + "--newcomers 5 --rescue 4 --seed 119"
+  expect_output(options, """
+    10 founders in 2 committees, cuckoo rule, seed 119
+    2 colluders (stall), 0 rejoins, 5 honest newcomers
+
+    committee  size  handovers  rescued  worst share  in period  true  forged  undecided  status
+            0     6          0        0  2/5 = 40.0%          0     0       0          3  COMPROMISED in period 0, stalled after the term of period 0
+            1     9          4        0  1/7 = 14.2%          2     3       0          0  sound
+
+    compromised: 1 of 2 committees
+    results: 3 true, 0 forged, 3 undecided
+    rescues: 0 called, 0 accepted
+    network: 357 sent, 0 lost, 0 repeated, in 502 ms
+
+    """)
+}

@@ -222,3 +222,52 @@ test "usurpers whose list is the true one hand over like anyone else" with scena
 
     """)
 }
+
+test "a committee that a rejoin leaves empty stalls, even under liars" with scenarios {
+  options = "--servers 8 --committees 8 --colluders 1 --rejoins 20 --newcomers 100"
+  expect_output(options, """
+    8 founders in 8 committees, cuckoo rule, seed 1
+    1 colluder (lie), 20 rejoins, 100 honest newcomers
+
+    committee  size  handovers   worst share  in period  true  forged  undecided  status
+            0    15         17   0/1 =  0.0%          0    16       0          0  sound
+            1    14         21   1/2 = 50.0%         13    14       0          1  COMPROMISED in period 13
+            2    14         24   1/2 = 50.0%          3    15       0          0  COMPROMISED in period 3
+            3    12         18   0/1 =  0.0%          0    15       0          0  sound
+            4    14          1  1/1 = 100.0%          0     0       0         15  COMPROMISED in period 0, stalled after the term of period 3
+            5    16         27   1/4 = 25.0%         29    15       0          0  sound
+            6    14         16   0/1 =  0.0%          0    15       0          0  sound
+            7     9         26   1/4 = 25.0%         24    15       0          0  sound
+
+    compromised: 3 of 8 committees
+    results: 105 true, 0 forged, 16 undecided
+    network: 21531 sent, 0 lost, 0 repeated, in 12002 ms
+
+    """)
+}
+
+test "when every server colludes, every game is forged" with scenarios {
+  options = "--servers 6 --committees 2 --regions 1 --colluders 6 --rejoins 3 --newcomers 0 --log"
+  expect_output(options, """
+    period 0: the founding
+      game 1 ended 1-0, and committee 0 FORGED 0-1, by 3 of 3
+    period 1: colluder 0 lands in committee 1 and displaces 3; handovers due: 0 1
+      game 2 ended 1/2-1/2, and committee 1 FORGED 1-0, by 3 of 4
+    period 2: colluder 0 lands in committee 0 and displaces 2; handovers due: 0 1
+      game 3 ended 1/2-1/2, and committee 0 FORGED 1-0, by 1 of 1
+    period 3: colluder 0 lands in committee 0 and displaces 0; handovers due: none
+      game 4 ended 1-0, and committee 1 FORGED 0-1, by 4 of 5
+
+    6 founders in 2 committees, cuckoo rule, seed 1
+    6 colluders (lie), 3 rejoins, 0 honest newcomers
+
+    committee  size  handovers   worst share  in period  true  forged  undecided  status
+            0     1          2  3/3 = 100.0%          0     0       2          0  COMPROMISED in period 0
+            1     5          2  3/3 = 100.0%          0     0       2          0  COMPROMISED in period 0
+
+    compromised: 2 of 2 committees
+    results: 0 true, 4 forged, 0 undecided
+    network: 110 sent, 0 lost, 0 repeated, in 301 ms
+
+    """)
+}

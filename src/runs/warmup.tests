@@ -224,3 +224,40 @@ test "a call is counted by when it was made, and its rescue by when the handover
     expect output.contains("\nrescues: {called} called, {accepted} accepted\n")
   })
 }
+
+test "a rescue of a handover that was due in the warm-up is traced, but not counted"
+    with scenarios {
+  options = "--servers 10 --committees 2 --regions 3 --colluders 2 --tactic stall --rejoins 0 "
+    + "--newcomers 5 --rescue 2 --seed 119 --warmup 4 --log --trace 3"
+  expect_output(options, """
+    period 4: newcomer 13 lands in committee 0 and displaces 2; handovers due: 0 1
+      committee 0 lacks its handover of period 2, and calls on committee 1
+      game 5 ended 1-0, and committee 0 certified it, by 4 of 5
+    period 5: newcomer 14 lands in committee 0 and displaces 1; handovers due: 0
+      game 6 ended 1/2-1/2, and committee 1 certified it, by 7 of 9
+
+    period 0: committee 1 is founded by 2 4 5 8 9
+    period 1: handed over by 4 of 5; in: 10; out: none
+    period 2: handed over by 5 of 6; in: 0; out: none
+    period 3: handed over by 5 of 7; in: 11; out: none
+    period 4: handed over by 6 of 8; in: 6; out: none
+    period 0: committee 0 is founded by 0 1 3 6 7
+    period 2: rescued in period 4 by committee 1, by 7 of 9; in: 11; out: 0
+    period 2: game 3 ended 0-1, and committee 0 certified it, by 4 of 5
+    endorsers: 3 6 7 11
+
+    10 founders in 2 committees, cuckoo rule, seed 119
+    2 colluders (stall), 0 rejoins, 5 honest newcomers
+    counted from period 4
+
+    committee  size  handovers  rescued  worst share  in period  true  forged  undecided  status
+            0     6          2        0  1/5 = 20.0%          4     1       0          0  COMPROMISED in period 0
+            1     9          1        0  1/9 = 11.1%          4     1       0          0  sound
+
+    compromised: 1 of 2 committees
+    results: 2 true, 0 forged, 0 undecided
+    rescues: 1 called, 0 accepted
+    network: 502 sent, 0 lost, 0 repeated, in 502 ms
+
+    """)
+}
