@@ -96,33 +96,11 @@ test "a committee whose handover is withheld never votes again, though it recove
   })
 }
 
-test "usurpers with over two thirds forge only their own term's games, and then stall"
+test "three usurpers of four forge their own term's game, and then their committee stalls"
     with scenarios {
-  with_tool(() => {
-    options = "--servers 4 --committees 1 --rejoins 0 --newcomers 9 --tactic usurp"
-    output = run_command("{options} --colluders 3").stdout
-    expect output.contains("COMPROMISED in period 0, stalled after the term of period 0\n")
-    expect output.contains("results: 0 true, 1 forged, 9 undecided\n")
-
-    // With only half, they hold up results until the third newcomer thins them out.
-    expect run_command("{options} --colluders 2").stdout.contains("7 true, 0 forged, 3 undecided\n")
-  })
-}
-
-test "three usurpers can't decide a game for a committee of thirteen" with scenarios {
-  with_tool(() => {
-    options = "--servers 4 --committees 1 --colluders 3 --rejoins 0 --newcomers 9 --tactic usurp"
-    expect run_command("{options} --trace 10").stdout.starts_with(
-      "period 0: committee 0 is founded by 0 1 2 3\n"
-        + "period 9: game 10 ended 1-0, and committee 0 left it undecided\n\n"
-    )
-  })
-}
-
-test "usurpers' handover is refused, and their committee stalls" with scenarios {
   options = "--servers 4 --committees 1 --colluders 3 --rejoins 0 --newcomers 9 --tactic usurp "
     + "--trace 10"
-  expect_output(options, """
+  output = """
     period 0: committee 0 is founded by 0 1 2 3
     period 9: game 10 ended 1-0, and committee 0 left it undecided
 
@@ -136,7 +114,21 @@ test "usurpers' handover is refused, and their committee stalls" with scenarios 
     results: 0 true, 1 forged, 9 undecided
     network: 224 sent, 0 lost, 0 repeated, in 901 ms
 
-    """)
+    """
+  expect_output(options, output)
+
+  // The default network, which is slower and loses messages, changes only the last line.
+  with_tool(() => {
+    expect run_command(options).stdout.starts_with(output.cut_text("network: ").0)
+  })
+}
+
+test "usurpers with only half hold up results until the third newcomer thins them out"
+    with scenarios {
+  options = "--servers 4 --committees 1 --colluders 2 --rejoins 0 --newcomers 9 --tactic usurp"
+  with_tool(() => {
+    expect run_command(options).stdout.contains("7 true, 0 forged, 3 undecided\n")
+  })
 }
 
 test "usurpers with exactly two thirds keep the committee going" with scenarios {
