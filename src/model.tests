@@ -263,6 +263,13 @@ pub fn capture_scenario(seed: u64, rule: Rule, tactic: Tactic) -> Scenario {
   }
 }
 
+// Makes the periods so long that every message arrives before the next join, or else so short that
+// none does, as `expected_calling` needs. The long one has room for thousands of resendings, since
+// a sender in these scenarios waits at most 100 ms before it tries again.
+pub fn with_extreme_period(scenario: Scenario, do_all_arrive: Bool) -> Scenario {
+  Scenario { ..scenario, period_length: if do_all_arrive { 1_000_000 } else { 0 } }
+}
+
 // Adds a warm-up that ends in any of the scenario's periods.
 pub fn with_warmup(scenario: Scenario) -> Scenario {
   var rng = random.stream(scenario.seed, 5)

@@ -1,7 +1,8 @@
 // Compares whole runs with the plain model in model.tests.
 import ./circle { Rule }
 import ./model {
-  Story, capture_scenario, is_over_two_thirds, rescue_scenario, small_scenario, with_warmup,
+  Story, capture_scenario, is_over_two_thirds, rescue_scenario, small_scenario, with_extreme_period,
+  with_warmup,
 }
 
 fn check_committee(run: Simulation, committee: Size, story: Story) {
@@ -122,12 +123,7 @@ test "the calls agree with the model, on the quickest and the slowest networks" 
   tactic: Tactic,
   do_all_arrive: Bool,
 ) {
-  scenario = Scenario {
-    ..rescue_scenario(seed, rule, tactic),
-    period_length: if do_all_arrive { 1_000_000 } else { 0 },
-  }
-
-  simulation = run(scenario)
+  simulation = run(with_extreme_period(rescue_scenario(seed, rule, tactic), do_all_arrive))
   expect model.pleas_of(simulation) == model.expected_calling(simulation, do_all_arrive).pleas
 }
 

@@ -3,7 +3,7 @@ import server/scenarios { run_command }
 import /src/circle { Rule }
 import /src/coalition { Tactic }
 import /src/main { arguments_for, expect_output, with_tool }
-import /src/model { rescue_scenario, with_warmup }
+import /src/model { rescue_scenario, with_extreme_period, with_warmup }
 import /src/simulation { Scenario }
 
 test "there's no call while every committee is behind" with scenarios {
@@ -136,11 +136,7 @@ test "the periods with no stand-in agree with the model, on the quickest and the
   tactic: Tactic,
   do_all_arrive: Bool,
 ) with scenarios {
-  plain = Scenario {
-    ..rescue_scenario(seed, rule, tactic),
-    period_length: if do_all_arrive { 1_000_000 } else { 0 },
-  }
-
+  plain = with_extreme_period(rescue_scenario(seed, rule, tactic), do_all_arrive)
   scenario = each(plain, with_warmup(plain))
   all_behind_in = model.expected_calling(simulation.run(scenario), do_all_arrive).all_behind_in
   with_tool(() => {
