@@ -72,11 +72,11 @@ test "the log lists each call right after its join, and is otherwise the same" (
     var at = 2
     for period in 1..=run.joins.size {
       expect lines[at] == expected_join_line(run, stories, period)
-      for plea in model.pleas_of(run).filter(made => made.period == period) {
+      for call in model.calls_of(run).filter(made => made.period == period) {
         at += 1
         expect lines[at]
-          == "  committee {plea.committee} lacks its handover of period {plea.due_in}, "
-            + "and calls on committee {plea.stand_in}"
+          == "  committee {call.committee} lacks its handover of period {call.due_in}, "
+            + "and calls on committee {call.stand_in}"
       }
 
       check_game_line(lines[at + 1].trim(), run.played[period], stories)

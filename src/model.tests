@@ -27,10 +27,10 @@ pub data Story {
 }
 
 // A call, in plain numbers.
-pub data Plea { period: Size, committee: Size, due_in: Size, stand_in: Size }
+pub data PlainCall { period: Size, committee: Size, due_in: Size, stand_in: Size }
 
-pub fn pleas_of(run: Simulation) -> List<Plea> {
-  run.calls.map(call => Plea {
+pub fn calls_of(run: Simulation) -> List<PlainCall> {
+  run.calls.map(call => PlainCall {
     period: call.period,
     committee: call.handover.successor.committee,
     due_in: call.handover.successor.start,
@@ -97,11 +97,11 @@ pub fn Story.can_stand_in(self, period: Size) -> Bool {
 
 // By committee.
 pub fn stories(run: Simulation) -> List<Story> {
-  stories_of(run, positions_by_period(run), pleas_of(run))
+  stories_of(run, positions_by_period(run), calls_of(run))
 }
 
 // It begins with no rescue, and adds one at a time, so none can rest on itself.
-fn stories_of(run: Simulation, periods: [List<u32>], pleas: [Plea]) -> List<Story> {
+fn stories_of(run: Simulation, periods: [List<u32>], calls: [PlainCall]) -> List<Story> {
   committees = run.scenario.layout.committees
   var told = List.filled_by(committees, committee => {
     rosters = periods.map(positions => roster_of(positions, committee, committees))
@@ -109,27 +109,27 @@ fn stories_of(run: Simulation, periods: [List<u32>], pleas: [Plea]) -> List<Stor
   })
 
   loop {
-    plea = pleas.first_where(made => {
+    call = calls.first_where(made => {
       told[made.committee].stalled_in == made.due_in
         and told[made.stand_in].can_stand_in(made.period)
     }) else return told
 
-    story = told[plea.committee]
-    told[plea.committee] =
-      story_of(run, plea.committee, story.rosters, story.rescued_in + [plea.due_in])
+    story = told[call.committee]
+    told[call.committee] =
+      story_of(run, call.committee, story.rosters, story.rescued_in + [call.due_in])
   }
 }
 
 // The calls, and the periods that had none because every committee was behind.
-pub data Calling { pleas: List<Plea>, all_behind_in: List<Size> }
+pub data Calling { calls: List<PlainCall>, all_behind_in: List<Size> }
 
 // This is for a run in which all messages arrive before the next join, or else none do.
 pub fn expected_calling(run: Simulation, do_all_arrive: Bool) -> Calling {
   patience = run.scenario.rescue_after else panic("the scenario has rescues")
   periods = positions_by_period(run)
-  var pleas = List<Plea>(), all_behind_in = List<Size>()
+  var calls = List<PlainCall>(), all_behind_in = List<Size>()
   for period in 1..periods.size {
-    missing = stories_of(run, periods[..period], pleas).map(story => {
+    missing = stories_of(run, periods[..period], calls).map(story => {
       if do_all_arrive {
         story.stalled_in
       } else {
@@ -145,15 +145,15 @@ pub fn expected_calling(run: Simulation, do_all_arrive: Bool) -> Calling {
 
     for committee, due in missing {
       if due is some(due_in) and is_behind[committee] {
-        last = pleas.last_where(plea => plea.committee == committee and plea.due_in == due_in)
+        last = calls.last_where(call => call.committee == committee and call.due_in == due_in)
         var stand_in = ((last?.stand_in else committee) + 1) % missing.size
         while is_behind[stand_in] { stand_in = (stand_in + 1) % missing.size }
-        pleas.push(Plea { period, committee, due_in, stand_in })
+        calls.push(PlainCall { period, committee, due_in, stand_in })
       }
     }
   }
 
-  Calling { pleas, all_behind_in }
+  Calling { calls, all_behind_in }
 }
 
 fn story_of(run: Simulation, committee: Size, rosters: [Roster], rescued_in: [Size]) -> Story {

@@ -76,7 +76,7 @@ fn check_report(scenario: Scenario) {
       + "in {run.network.now} ms",
   ]
   if has_rescues {
-    called = model.pleas_of(run).count(plea => plea.period >= from)
+    called = model.calls_of(run).count(call => call.period >= from)
     expected.insert(2, "rescues: {called} called, {rescued.sum()} accepted")
   }
 

@@ -124,7 +124,7 @@ test "the calls agree with the model, on the quickest and the slowest networks" 
   do_all_arrive: Bool,
 ) {
   simulation = run(with_extreme_period(rescue_scenario(seed, rule, tactic), do_all_arrive))
-  expect model.pleas_of(simulation) == model.expected_calling(simulation, do_all_arrive).pleas
+  expect model.calls_of(simulation) == model.expected_calling(simulation, do_all_arrive).calls
 }
 
 test "rescues cost no game its true result, and change no join or compromise" (

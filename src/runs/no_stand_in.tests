@@ -154,17 +154,17 @@ test "on any network, the report owns up to each period in which a stalled commi
   scenario = rescue_scenario(seed, rule, tactic)
   patience = scenario.rescue_after else panic("the scenario has rescues")
   run = simulation.run(scenario)
-  pleas = model.pleas_of(run)
+  calls = model.calls_of(run)
   var neglected = Set<Int>()
   for committee, story in model.stories(run) {
     due_in = story.stalled_in else continue
     for period in due_in + patience..=run.joins.size {
-      is_called = pleas.any(plea => plea.period == period and plea.committee == committee)
+      is_called = calls.any(call => call.period == period and call.committee == committee)
       if not is_called { neglected.add(period) }
     }
   }
 
-  without_calls = run.joins.count(join => pleas.all(plea => plea.period != join.period))
+  without_calls = run.joins.count(join => calls.all(call => call.period != join.period))
   with_tool(() => {
     expect neglected.size <= reported_without_stand_in(scenario) <= without_calls
   })
