@@ -12,6 +12,7 @@ fn spaced(numbers: [Size]) -> Text {
 }
 
 fn expected_join_line(run: Simulation, stories: [Story], period: Size) -> Text {
+  if period == 0 { return "period 0: the founding" }
   positions = model.positions_by_period(run)
   joiner = run.joins[period - 1].server
   servers = List.filled_by(positions[period - 1].size, server => server)
@@ -40,51 +41,39 @@ fn check_game_line(line: Str, played: Played, stories: [Story]) {
   expect line.starts_with("{opening} {wording(stories[game.committee].fates[game])}")
 }
 
-test "the log agrees with the model" (seed: u64, rule: Rule, tactic: Tactic) with scenarios {
-  scenario = small_scenario(seed, rule, tactic)
-  run = simulation.run(scenario)
-  stories = model.stories(run)
-  with_tool(() => {
-    output = run_command("{arguments_for(scenario)} --log").stdout
-    lines = output.cut_text("\n\n").0.lines()
-    stride = 1 + Int(scenario.games_per_period)
-    expect lines.size == stride * (1 + run.joins.size)
-    for period in 1..=run.joins.size {
-      expect lines[period * stride] == expected_join_line(run, stories, period)
-    }
-
-    for played in run.played {
-      check_game_line(lines[played.game.number + played.game.period].trim(), played, stories)
-    }
-  })
+// The lines that the options add ahead of the report.
+fn printed_details(scenario: Scenario, options: Str) -> List<Text> {
+  output = run_command("{arguments_for(scenario)} {options}").stdout
+  output.cut_text("\n\n").0.lines().map(line => "{line}")
 }
 
-test "the log lists each call right after its join, and is otherwise the same" (
-  seed: u64,
-  tactic: Tactic,
-) with scenarios {
-  scenario = Scenario { ..rescue_scenario(seed, :cuckoo, tactic), games_per_period: 1 }
+fn check_log(scenario: Scenario) {
   run = simulation.run(scenario)
   stories = model.stories(run)
-  with_tool(() => {
-    output = run_command("{arguments_for(scenario)} --log").stdout
-    lines = output.cut_text("\n\n").0.lines()
-    var at = 2
-    for period in 1..=run.joins.size {
-      expect lines[at] == expected_join_line(run, stories, period)
-      for call in model.calls_of(run).filter(made => made.period == period) {
-        at += 1
-        expect lines[at]
-          == "  committee {call.committee} lacks its handover of period {call.due_in}, "
-            + "and calls on committee {call.stand_in}"
-      }
-
-      check_game_line(lines[at + 1].trim(), run.played[period], stories)
-      at += 2
+  var lines = printed_details(scenario, "--log")
+  for period in 0..=run.joins.size {
+    expect lines.remove(0) == expected_join_line(run, stories, period)
+    for call in model.calls_of(run).filter(made => made.period == period) {
+      expect lines.remove(0)
+        == "  committee {call.committee} lacks its handover of period {call.due_in}, "
+          + "and calls on committee {call.stand_in}"
     }
 
-    expect lines.size == at
-  })
+    for played in run.played.filter(ended => ended.game.period == period) {
+      check_game_line(lines.remove(0).trim(), played, stories)
+    }
+  }
+
+  expect lines.is_empty()
+}
+
+test "the log has each join, then its calls and then its games, as the model does" (
+  seed: u64,
+  rule: Rule,
+  tactic: Tactic,
+) with scenarios {
+  scenario = each(small_scenario(seed, rule, tactic), rescue_scenario(seed, rule, tactic))
+  with_tool(() => check_log(scenario))
 }
 
 // The smallest number of signers that's more than two thirds, which is when a certificate is made.
