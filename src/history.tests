@@ -79,44 +79,6 @@ test "the log has each join, then its calls and then its games, as the model doe
 // The smallest number of signers that's more than two thirds, which is when a certificate is made.
 fn quorum_of(members: [Size]) -> Text { "{2 * members.size / 3 + 1} of {members.size}" }
 
-test "a trace leads from the founders to a quorum of the game's committee" (
-  seed: u64,
-  tactic: Tactic,
-  choice: u16,
-) with scenarios {
-  scenario = Scenario { ..small_scenario(seed, :cuckoo, tactic), games_per_period: 2 }
-  run = simulation.run(scenario)
-  stories = model.stories(run)
-  played = run.played[Int(choice) % run.played.size]
-  story = stories[played.game.committee]
-  chain = story.chain.filter(((start, _)) => start <= played.game.period)
-  with_tool(() => {
-    output = run_command("{arguments_for(scenario)} --trace {played.game.number}").stdout
-    lines = output.cut_text("\n\n").0.lines()
-    expect lines[0]
-      == "period 0: committee {played.game.committee} is founded by {spaced(chain[0].1)}"
-    for at in 1..chain.size {
-      (outgoing, (start, incoming)) = (chain[at - 1].1, chain[at])
-      joined = spaced(incoming.filter(id => not outgoing.has(id)))
-      left = spaced(outgoing.filter(id => not incoming.has(id)))
-      expect lines[at]
-        == "period {start}: handed over by {quorum_of(outgoing)}; in: {joined}; out: {left}"
-    }
-
-    game_line = lines[chain.size].trim_prefix("period {played.game.period}: ")
-    check_game_line(game_line, played, stories)
-    if story.fates[played.game] == :undecided {
-      expect lines.size == chain.size + 1
-    } else {
-      members = chain[chain.size - 1].1
-      endorsers = members.filter(id => lines[chain.size + 1].words().has("{id}"))
-      expect lines[chain.size + 1..] == ["endorsers: {spaced(endorsers)}"]
-      expect model.is_over_two_thirds(endorsers.size, members.size)
-      expect game_line.ends_with(", by {endorsers.size} of {members.size}")
-    }
-  })
-}
-
 // Which certificate the archive kept is a matter of timing, so that's taken from the run.
 fn accepted_call(run: Simulation, committee: Size, due_in: Size) -> Call? {
   run.archive.ledgers[committee].handovers
@@ -161,9 +123,8 @@ fn supports(run: Simulation, committee: Size, period: Size) -> List<(Size, Size)
   found
 }
 
-fn check_rescued_trace(run: Simulation, played: Played) {
-  stories = model.stories(run)
-  game = played.game
+// The other committees' chains on which the game rests, and then its own.
+fn expected_chains(run: Simulation, stories: [Story], game: Game) -> List<Text> {
   needed = supports(run, game.committee, game.period)
   var expected = List<Text>()
   for committee in 0..stories.size {
@@ -172,12 +133,41 @@ fn check_rescued_trace(run: Simulation, played: Played) {
     if committee != game.committee { expected += expected_chain(run, stories, committee, last) }
   }
 
-  expected += expected_chain(run, stories, game.committee, game.period)
-  with_tool(() => {
-    lines = run_command("{arguments_for(run.scenario)} --trace {game.number}").stdout.lines()
-    expect lines[..expected.size].join("\n") == expected.join("\n")
-    check_game_line(lines[expected.size].trim_prefix("period {game.period}: "), played, stories)
-  })
+  expected + expected_chain(run, stories, game.committee, game.period)
+}
+
+fn check_trace(run: Simulation, played: Played) {
+  stories = model.stories(run)
+  game = played.game
+  chains = expected_chains(run, stories, game)
+  lines = printed_details(run.scenario, "--trace {game.number}")
+  expect lines[..chains.size].join("\n") == chains.join("\n")
+  game_line = lines[chains.size].trim_prefix("period {game.period}: ")
+  check_game_line(game_line, played, stories)
+
+  // A game that's decided has one more line, which lists a quorum of its members.
+  rest = lines[chains.size + 1..]
+  if stories[game.committee].fates[game] == :undecided {
+    expect rest.is_empty()
+  } else {
+    members = stories[game.committee].rosters[game.period]
+    endorsers = members.filter(id => rest[0].words().has("{id}"))
+    expect rest == ["endorsers: {spaced(endorsers)}"]
+    expect model.is_over_two_thirds(endorsers.size, members.size)
+    expect game_line.ends_with(", by {endorsers.size} of {members.size}")
+  }
+}
+
+test "a trace leads from the founders to a quorum of the game's committee" (
+  seed: u64,
+  tactic: Tactic,
+  choice: u16,
+) with scenarios {
+  run = simulation.run(Scenario { ..small_scenario(seed, :cuckoo, tactic), games_per_period: 2 })
+
+  // Without `--rescue`, each chain that's expected has only ordinary handovers.
+  expect run.archive.ledgers.all(ledger => ledger.handovers.all(kept => kept is :handed_over(_)))
+  with_tool(() => check_trace(run, run.played[Int(choice) % run.played.size]))
 }
 
 test "a trace shows each chain that a rescue rests on once, as far as it's relied on" (
@@ -186,7 +176,8 @@ test "a trace shows each chain that a rescue rests on once, as far as it's relie
   choice: u8,
 ) with scenarios {
   run = simulation.run(Scenario { ..rescue_scenario(seed, :cuckoo, tactic), games_per_period: 2 })
-  check_rescued_trace(run, run.played[run.played.size - 1 - Int(choice) % min(run.played.size, 8)])
+  played = run.played[run.played.size - 1 - Int(choice) % min(run.played.size, 8)]
+  with_tool(() => check_trace(run, played))
 }
 
 // Short runs seldom rely on one chain several times, and to different lengths.
@@ -205,5 +196,6 @@ test "a trace of a long run, in which the committees keep rescuing each other" w
     seed: u64(each(1..=4)),
   })
 
-  check_rescued_trace(run, run.played[each(27..=30)])
+  played = run.played[each(27..=30)]
+  with_tool(() => check_trace(run, played))
 }
