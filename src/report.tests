@@ -5,87 +5,110 @@ import ./coalition { Tactic }
 import ./main { arguments_for, with_tool }
 import ./model { Story, rescue_scenario, small_scenario, with_warmup }
 
-fn count_of(story: Story, fate: model.Fate, from: Int) -> Int {
-  story.fates.count((game, met) => met == fate and game.period >= from)
+// What the report should show of one committee, from the period `from` on.
+data Expected { committee: Size, story: Story, from: Int, rescued: Size? }
+
+fn Expected.of(run: Simulation, committee: Size, story: Story) -> Expected {
+  from = run.scenario.warmup else 0
+
+  // A stand-in may also outrun outgoing members who are only slow, which the model can't foresee.
+  rescued = run.archive.ledgers[committee].handovers.count(certificate => {
+    certificate is :rescued(tally) and tally.statement.handover.successor.start >= from
+  })
+
+  Expected { committee, story, from, rescued: run.scenario.rescue_after.map(_ => Size(rescued)) }
 }
 
-// A committee's row of the report, with one space between its words.
-fn expected_row(committee: Size, story: Story, rescued: Size?, from: Int) -> Text {
+fn Expected.games(self, fate: model.Fate) -> Int {
+  @story.fates.count((game, met) => met == fate and game.period >= @from)
+}
+
+// With one space between its words.
+fn Expected.row(self) -> Text {
+  handovers = @story.chain[1..].count(((due_in, _)) => due_in >= @from)
+  var row = "{@committee} {@story.rosters[@story.rosters.size - 1].size} {handovers} "
+  if @rescued is some(count) { row.add("{count} ") }
+  row.add("{expected_worst_share(@story)} {@story.worst_in} ")
+  for fate in model.Fate.all { row.add("{@games(fate)} ") }
+  row + expected_status(@story)
+}
+
+fn expected_worst_share(story: Story) -> Text {
   liars = story.liars[story.worst_in]
   members = story.rosters[story.worst_in].size
   var tenths = 0
   while liars > 0 and (tenths + 1) * members <= 1000 * liars { tenths += 1 }
+  "{liars}/{members} = {(F64(tenths) / 10.0).to_fixed(1)}%"
+}
 
-  handovers = story.chain[1..].count(((due_in, _)) => due_in >= from)
-  var row = "{committee} {story.rosters[story.rosters.size - 1].size} {handovers} "
-  if rescued is some(count) { row.add("{count} ") }
-  row.add("{liars}/{members} = {(F64(tenths) / 10.0).to_fixed(1)}% {story.worst_in} ")
-  for fate in model.Fate.all { row.add("{count_of(story, fate, from)} ") }
-  if story.compromised_in is some(period) {
-    row.add("COMPROMISED in period {period}")
-  } else {
-    row.add("sound")
-  }
+fn expected_status(story: Story) -> Text {
+  health = story.compromised_in.map(period => "COMPROMISED in period {period}") else "sound"
+  if story.stalled_in is none { return health }
+  "{health}, stalled after the term of period {story.chain[story.chain.size - 1].0}"
+}
 
-  if story.stalled_in is not none {
-    row.add(", stalled after the term of period {story.chain[story.chain.size - 1].0}")
-  }
+// Each line below the table has a function, which gives none if the line should be left out.
+fn expected_totals(run: Simulation, committees: [Expected]) -> List<Text> {
+  lines: List<Text?> = [
+    compromised_line(committees),
+    results_line(committees),
+    rescues_line(run, committees),
+    no_stand_in_line(run),
+    network_line(run),
+  ]
+  lines.filter_map(line => line)
+}
 
-  row
+fn compromised_line(committees: [Expected]) -> Text {
+  compromised = committees.count(expected => expected.story.compromised_in is not none)
+  "compromised: {compromised} of {committees.size.with_noun("committee", "committees")}"
+}
+
+fn results_line(committees: [Expected]) -> Text {
+  games = model.Fate.all.map(fate => committees.sum(expected => expected.games(fate)))
+  "results: {games[0]} true, {games[1]} forged, {games[2]} undecided"
+}
+
+fn rescues_line(run: Simulation, committees: [Expected]) -> Text? {
+  if run.scenario.rescue_after is none { return none }
+  called = model.calls_of(run).count(call => call.period >= (run.scenario.warmup else 0))
+  "rescues: {called} called, {committees.sum(expected => expected.rescued else 0)} accepted"
+}
+
+// Who's behind is a matter of timing, so that's taken from the run, as the calls are.
+fn no_stand_in_line(run: Simulation) -> Text? {
+  lookout = try run.lookout
+  periods = lookout.all_behind_in.count(period => period >= (run.scenario.warmup else 0))
+  if periods == 0 { return none }
+  noun = if periods == 1 { "period" } else { "periods" }
+  "no stand-in: every committee was behind in {periods} {noun}"
+}
+
+fn network_line(run: Simulation) -> Text {
+  traffic = run.network.traffic
+  "network: {traffic.sent} sent, {traffic.lost} lost, {traffic.repeated} repeated, "
+    + "in {run.network.now} ms"
 }
 
 fn check_report(scenario: Scenario) {
   run = simulation.run(scenario)
   stories = model.stories(run)
+  committees = List.filled_by(stories.size, at => Expected.of(run, at, stories[at]))
   result = run_command(arguments_for(scenario))
   expect result.exit_code == 0 and result.stderr == ""
-  lines = result.stdout.lines().map(line => line.words().list().join(" "))
-  has_rescues = scenario.rescue_after is not none
-  from = scenario.warmup else 0
-  first_row = if scenario.warmup is none { 4 } else { 5 }
+  sections = result.stdout.split_text("\n\n").map(section => section.lines())
+  expect sections.size == 3
 
-  // Who's behind is a matter of timing, so that's taken from the run, as the calls are.
-  all_behind =
-    run.lookout.map(lookout => lookout.all_behind_in.count(period => period >= from)) else 0
-  expect lines.size == first_row + stories.size + 4 + Int(has_rescues) + Int(all_behind > 0)
-  expect lines[2] == if scenario.warmup is none { "" } else { "counted from period {from}" }
+  warmup_line = scenario.warmup.map(period => "counted from period {period}") else ""
+  expect sections[0][2..].join("\n") == warmup_line
+  rows = sections[1][1..].map(line => line.words().list().join(" "))
+  expect rows == committees.map(expected => expected.row())
+  expect sections[2].join("\n") == expected_totals(run, committees).join("\n")
 
-  // A stand-in may also outrun outgoing members who are only slow, which the model can't foresee.
-  rescued = run.archive.ledgers.map(ledger => {
-    Size(ledger.handovers.count(certificate => {
-      certificate is :rescued(tally) and tally.statement.handover.successor.start >= from
-    }))
-  })
-
-  for committee, story in stories {
-    row = lines[first_row + committee]
-    expect row
-      == expected_row(committee, story, if has_rescues { rescued[committee] } else { none }, from)
-
-    // The harm that must never happen: a committee is called sound, though it lost a game's result.
+  // The harm that must never happen: a committee is called sound, though it lost a game's result.
+  for row in rows {
     if row.contains("sound") { expect row.ends_with(" 0 0 sound") }
   }
-
-  compromised = stories.count(story => story.compromised_in is not none)
-  totals = model.Fate.all.map(fate => stories.sum(story => count_of(story, fate, from)))
-  traffic = run.network.traffic
-  var expected: List<Text> = [
-    "compromised: {compromised} of {stories.size.with_noun("committee", "committees")}",
-    "results: {totals[0]} true, {totals[1]} forged, {totals[2]} undecided",
-    "network: {traffic.sent} sent, {traffic.lost} lost, {traffic.repeated} repeated, "
-      + "in {run.network.now} ms",
-  ]
-  if has_rescues {
-    called = model.calls_of(run).count(call => call.period >= from)
-    expected.insert(2, "rescues: {called} called, {rescued.sum()} accepted")
-  }
-
-  if all_behind > 0 {
-    noun = if all_behind == 1 { "period" } else { "periods" }
-    expected.insert(3, "no stand-in: every committee was behind in {all_behind} {noun}")
-  }
-
-  expect lines.last_items(expected.size) == expected
 }
 
 test "the printed report agrees with the model" (seed: u64, rule: Rule, tactic: Tactic)
