@@ -1,21 +1,63 @@
 // What the nodes achieve together, in any run and at any moment of it. None of this runs.
+//
+// The guarantee that results are true is `forging_takes_two_thirds_of_that_period`. It rests on
+// `results_are_endorsed_by_real_members`, and holds whatever has become of the chains.
 import ./archive { has_call_signatures, has_handover_signatures, has_verdict_signatures }
 import ./certificate { Certificate, are_well_founded }
 import ./circle { Committee, Period }
-import ./ledger { colluders_forge_nothing, quorum_has_an_honest_signer }
 import ./register { register_is_true }
-import ./signing { is_endorsed }
+import ./signing { is_endorsed, quorum_has_an_honest_signer }
 import ./simulation { Simulation }
-import ./statements { Game, Played }
-import ./truth { is_compromised, is_part_of, is_true_handover, is_true_term }
+import ./statements { Game }
+import ./truth { is_part_of, is_true_handover, is_true_term }
+
+// Colluders really were more than two thirds of the game's committee in the game's period.
+spec fn is_captured(run: Simulation, game: Game) -> Bool {
+  run.truth.circles.get(game.period) is some(circle)
+    and 3 * circle.roster(game.committee).count(member => member < run.scenario.colluders)
+      > 2 * circle.roster(game.committee).size
+}
+
+// A result is true unless its committee was captured in that very period. What colluders held
+// before or afterwards doesn't help them, and a committee that's sound has only true results.
+pub proof fn forging_takes_two_thirds_of_that_period(run: Simulation, game: Game) {
+  require game.committee < run.scenario.layout.committees
+
+  // A game that has a result was played, and ended so.
+  claim if run.archive.ledgers[game.committee].results.get(game) is some(certificate) {
+    run.truth.confirms(certificate.statement) or is_captured(run, game)
+  }
+
+  // It ended in no other way.
+  claim if run.archive.outcome_of(game) is some(outcome) {
+    every played in run.played {
+      if played.game == game and played.outcome != outcome { is_captured(run, game) }
+    }
+  }
+
+  results_are_endorsed_by_real_members(run, game)
+  if run.archive.ledgers[game.committee].results.get(game) is some(certificate)
+      and run.truth.circles.get(game.period) is some(circle) {
+    quorum_has_an_honest_signer(
+      circle.roster(game.committee),
+      certificate.signers,
+      server => server < run.scenario.colluders,
+    )
+  }
+}
 
 // Every result has the signatures of more than two thirds of the servers that the joins put in the
-// game's committee in the game's period, and counts nobody else, however many collude.
+// game's committee in the game's period, and counts nobody else, however many collude. They signed
+// in the name of the term that served then, so one in an ended term's name never counts, even if
+// its signer still serves.
 pub proof fn results_are_endorsed_by_real_members(run: Simulation, game: Game) {
   require game.committee < run.scenario.layout.committees
   claim if run.archive.ledgers[game.committee].results.get(game) is some(certificate) {
     run.truth.circles.get(game.period) is some(circle)
+      and certificate.term.committee == game.committee
+      and circle.has_term(certificate.term)
       and certificate.statement.game == game
+      and certificate.statement.term_start == circle.term_starts[game.committee]
       and has_verdict_signatures(run.archive.heard, certificate)
       and is_endorsed(circle.roster(game.committee), certificate.signers)
       and every signer in certificate.signers { circle.roster(game.committee).has(signer) }
@@ -24,17 +66,17 @@ pub proof fn results_are_endorsed_by_real_members(run: Simulation, game: Game) {
   archive_has_only_true_circles(run)
 }
 
-// Each endorsement that's counted was signed in the name of the term that really serves in the
-// game's period. One that names an ended term never counts, even if its signer still serves.
-pub proof fn ended_terms_endorse_nothing(run: Simulation, game: Game) {
-  require game.committee < run.scenario.layout.committees
-  claim if run.archive.ledgers[game.committee].results.get(game) is some(certificate) {
-    run.truth.circles.get(game.period) is some(circle)
-      and certificate.statement.term_start == circle.term_starts[game.committee]
-      and has_verdict_signatures(run.archive.heard, certificate)
+// No server's endorsement counts for two committees in one period.
+pub proof fn nobody_endorses_for_two_committees(run: Simulation, a: Game, b: Game) {
+  require a.committee < run.scenario.layout.committees, b.committee < run.scenario.layout.committees
+  require a.period == b.period, a.committee != b.committee
+  claim if run.archive.ledgers[a.committee].results.get(a) is some(first)
+      and run.archive.ledgers[b.committee].results.get(b) is some(second) {
+    every signer in first.signers { not second.signers.has(signer) }
   }
 
-  archive_has_only_true_circles(run)
+  results_are_endorsed_by_real_members(run, a)
+  results_are_endorsed_by_real_members(run, b)
 }
 
 // Every term in a chain is a real one, and so is every handover. Unless it was rescued, more than
@@ -102,97 +144,6 @@ pub proof fn no_rescue_rests_on_itself(run: Simulation) {
     run.archive.accepted.has(certificate)
       == any ledger in run.archive.ledgers { ledger.handovers.has(certificate) }
   }
-}
-
-// No server's endorsement counts for two committees in one period.
-pub proof fn nobody_endorses_for_two_committees(run: Simulation, a: Game, b: Game) {
-  require a.committee < run.scenario.layout.committees, b.committee < run.scenario.layout.committees
-  require a.period == b.period, a.committee != b.committee
-  claim if run.archive.ledgers[a.committee].results.get(a) is some(first)
-      and run.archive.ledgers[b.committee].results.get(b) is some(second) {
-    every signer in first.signers { not second.signers.has(signer) }
-  }
-
-  results_are_endorsed_by_real_members(run, a)
-  results_are_endorsed_by_real_members(run, b)
-}
-
-// A result is false only if colluders really were more than two thirds of the game's committee in
-// the game's period. What they held before or afterwards doesn't help them.
-pub proof fn forging_takes_two_thirds_of_that_period(run: Simulation, played: Played) {
-  require run.played.has(played)
-
-  spec game = played.game
-  claim if run.archive.outcome_of(game) is some(outcome) and outcome != played.outcome {
-    run.truth.circles.get(game.period) is some(circle)
-      and 3 * circle.roster(game.committee).count(member => member < run.scenario.colluders)
-        > 2 * circle.roster(game.committee).size
-  }
-
-  results_are_endorsed_by_real_members(run, game)
-  if run.archive.ledgers[game.committee].results.get(game) is some(certificate)
-      and run.truth.circles.get(game.period) is some(circle) {
-    quorum_has_an_honest_signer(
-      circle.roster(game.committee),
-      certificate.signers,
-      server => server < run.scenario.colluders,
-    )
-  }
-}
-
-// The committee has never been compromised, up to and including `until`.
-pub spec fn is_sound_until(run: Simulation, committee: Committee, until: Period) -> Bool {
-  every period in 0..=until {
-    not is_compromised(run.truth.circles, run.scenario.colluders, committee, period)
-  }
-}
-
-// Until a committee is compromised, its certified chain has only its true terms, and only true
-// verdicts.
-pub proof fn sound_committee_has_a_true_ledger(
-  run: Simulation,
-  committee: Committee,
-  until: Period,
-) {
-  require committee < run.scenario.layout.committees, is_sound_until(run, committee, until)
-
-  spec ledger = run.archive.ledgers[committee]
-  claim every term in ledger.terms {
-    if term.start <= until {
-      term.committee == committee and is_true_term(run.truth.circles, term)
-    }
-  }
-
-  claim every game, certificate in ledger.results {
-    if game.period <= until { run.truth.confirms(certificate.statement) }
-  }
-
-  chains_are_real(run, committee)
-  colluders_forge_nothing(
-    ledger,
-    until,
-    server => server < run.scenario.colluders,
-    term => is_true_term(run.truth.circles, term),
-    verdict => run.truth.confirms(verdict),
-  )
-}
-
-// If such a committee's game has a result, that's how the game ended, and more than two thirds of
-// the committee's true members in the game's period endorsed it.
-pub proof fn sound_committee_records_only_true_results(run: Simulation, played: Played) {
-  require run.played.has(played), is_sound_until(run, played.game.committee, played.game.period)
-
-  spec game = played.game
-  claim if run.archive.outcome_of(game) is some(outcome) { outcome == played.outcome }
-  claim if run.archive.ledgers[game.committee].results.get(game) is some(certificate) {
-    run.truth.circles.get(game.period) is some(circle)
-      and circle.has_term(certificate.term)
-      and certificate.term.committee == game.committee
-      and is_endorsed(certificate.term.members, certificate.signers)
-  }
-
-  sound_committee_has_a_true_ledger(run, game.committee, game.period)
-  members_last_through_a_term(run, game.committee, game.period)
 }
 
 proof fn archive_has_only_true_circles(run: Simulation) {

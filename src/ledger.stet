@@ -3,7 +3,7 @@
 // for the archive to offer it only those of real terms. Nor does it see other committees' chains,
 // so it's for the archive to check a stand-in's.
 import ./certificate { Certificate }
-import ./circle { Period, ServerId, Term }
+import ./circle { Period, Term }
 import ./signing { Tally, is_endorsed }
 import ./statements { Call, Game, Handover, Verdict }
 
@@ -178,69 +178,4 @@ pub fn Ledger.add_result(edit self, certificate: Tally<Verdict>) -> ignorable Bo
   @results[game] = certificate
   @last_result_period = max(@last_result_period, game.period)
   true
-}
-
-// Whatever colluders sign, they can't put a false term or a false result in the ledger for any
-// period up to `until`, so long as they're no quorum by then and honest servers sign only what's
-// true. A stand-in's members aren't in this ledger, so each rescue has to be known to be true.
-pub proof fn colluders_forge_nothing(
-  ledger: Ledger,
-  until: Period,
-  is_colluder: fn(ServerId) -> Bool,
-  is_true_term: fn(Term) -> Bool,
-  is_true_verdict: fn(Verdict) -> Bool,
-) {
-  require is_true_term(ledger.terms[0])
-  require every term in ledger.terms {
-    if is_true_term(term) and term.start <= until {
-      3 * term.members.count(is_colluder) <= 2 * term.members.size
-    }
-  }
-
-  require every certificate in ledger.handovers {
-    is_true_term(certificate.handover().successor)
-      or (certificate is :handed_over(tally)
-        and every signer in tally.signers { is_colluder(signer) })
-  }
-
-  require every _, certificate in ledger.results {
-    is_true_verdict(certificate.statement)
-      or every signer in certificate.signers { is_colluder(signer) }
-  }
-
-  claim every term in ledger.terms {
-    if term.start <= until { is_true_term(term) }
-  }
-
-  claim every game, certificate in ledger.results {
-    if game.period <= until { is_true_verdict(certificate.statement) }
-  }
-
-  prove every i, certificate in ledger.handovers {
-    if is_true_term(ledger.terms[i]) and ledger.terms[i].start <= until {
-      is_true_term(ledger.terms[i + 1])
-    }
-  } by {
-    quorum_has_an_honest_signer(ledger.terms[i].members, certificate.signers(), is_colluder)
-  }
-
-  prove every i in 0..ledger.terms.size {
-    if ledger.terms[i].start <= until { is_true_term(ledger.terms[i]) }
-  }
-
-  prove every game, certificate in ledger.results {
-    if game.period <= until { is_true_verdict(certificate.statement) }
-  } by {
-    quorum_has_an_honest_signer(certificate.term.members, certificate.signers, is_colluder)
-  }
-}
-
-pub proof fn quorum_has_an_honest_signer(
-  members: [ServerId],
-  signers: [ServerId],
-  is_colluder: fn(ServerId) -> Bool,
-) {
-  claim if is_endorsed(members, signers) and 3 * members.count(is_colluder) <= 2 * members.size {
-    any signer in signers { not is_colluder(signer) }
-  }
 }

@@ -1,7 +1,7 @@
 // Words what happened in a simulation.
 import unicode
 import ./circle { Committee, Period }
-import ./guarantees { is_sound_until, sound_committee_records_only_true_results }
+import ./guarantees { forging_takes_two_thirds_of_that_period }
 import ./shares { Share }
 import ./simulation { Scenario, Simulation }
 import ./truth { is_compromised }
@@ -15,15 +15,16 @@ table Fate  | label: Str {
 }
 
 fn fate_of(run: Simulation, played: Played) -> Fate {
-  // No game is counted as forged unless its committee had been compromised by then.
-  spec is_safe =
-    run.played.has(played) and is_sound_until(run, played.game.committee, played.game.period)
+  // No game is counted as forged unless its committee was compromised in that period.
+  spec game = played.game
+  spec is_safe = run.played.has(played)
+    and not is_compromised(run.truth.circles, run.scenario.colluders, game.committee, game.period)
   claim if is_safe { result != :forged }
 
   prove if is_safe {
-    (run.archive.outcome_of(played.game) else played.outcome) == played.outcome
+    (run.archive.outcome_of(game) else played.outcome) == played.outcome
   } by {
-    sound_committee_records_only_true_results(run, played)
+    forging_takes_two_thirds_of_that_period(run, game)
   }
 
   recorded = run.archive.outcome_of(played.game) else return :undecided

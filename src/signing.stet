@@ -98,3 +98,13 @@ pub proof fn quorums_share_an_honest_member(
     member => b.has(member),
   )
 }
+
+pub proof fn quorum_has_an_honest_signer(
+  members: [ServerId],
+  signers: [ServerId],
+  is_colluder: fn(ServerId) -> Bool,
+) {
+  claim if is_endorsed(members, signers) and 3 * members.count(is_colluder) <= 2 * members.size {
+    any signer in signers { not is_colluder(signer) }
+  }
+}
