@@ -1,6 +1,6 @@
 // The options, and the helpers with which other tests run the real main on a simulated machine.
-// The tests in runs/ check its output, a subject to a file, and report.tests and history.tests
-// compare that with the model.
+// Its output is checked by subject, in small_runs, tactics, rescues, no_stand_in and warmup.tests.
+// report.tests and history.tests compare it with the model.
 import server/scenarios { CommandResult, run_command }
 
 pub fn with_tool(scene: fn()) { scenarios.run(main, autostart: false, scene) }

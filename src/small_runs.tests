@@ -1,6 +1,6 @@
 // What the command prints for small runs, with their logs and traces.
 import server/scenarios { run_command }
-import /src/main { expect_output, with_tool }
+import ./main { expect_output, with_tool }
 
 // One committee of 4, then 5. The join takes an announcement and 4 signatures to 6 nodes each, and
 // the games take a report and an endorsement for each of 4 + 5 members.

@@ -1,6 +1,6 @@
 // What the command prints when committees call on each other.
 import server/scenarios
-import /src/main { expect_output }
+import ./main { expect_output }
 
 test "a rescued committee decides its waiting game, which is traced through the stand-in"
     with scenarios {

@@ -1,10 +1,10 @@
 // What the command prints of the periods in which every committee was behind.
 import server/scenarios { run_command }
-import /src/circle { Rule }
-import /src/coalition { Tactic }
-import /src/main { arguments_for, expect_output, with_tool }
-import /src/model { rescue_scenario, with_extreme_period, with_warmup }
-import /src/simulation { Scenario }
+import ./circle { Rule }
+import ./coalition { Tactic }
+import ./main { arguments_for, expect_output, with_tool }
+import ./model { rescue_scenario, with_extreme_period, with_warmup }
+import ./simulation { Scenario }
 
 test "there's no call while every committee is behind" with scenarios {
   options = "--servers 8 --committees 2 --regions 2 --colluders 4 --tactic stall --rejoins 1 "

@@ -1,10 +1,10 @@
 // What a warm-up leaves out of the command's output, and what it doesn't.
 import server/scenarios { run_command }
-import /src/circle { Rule }
-import /src/coalition { Tactic }
-import /src/main { arguments_for, expect_output, with_tool }
-import /src/model { rescue_scenario, with_warmup }
-import /src/simulation { Scenario }
+import ./circle { Rule }
+import ./coalition { Tactic }
+import ./main { arguments_for, expect_output, with_tool }
+import ./model { rescue_scenario, with_warmup }
+import ./simulation { Scenario }
 
 test "a warm-up is left out of the log and the figures" with scenarios {
   options = "--servers 18 --committees 3 --regions 3 --colluders 2 --rejoins 5 --newcomers 2 "

@@ -1,6 +1,6 @@
 // What the command prints when colluders lie, stall or usurp, and nobody is rescued.
 import server/scenarios { run_command }
-import /src/main { expect_output, with_tool }
+import ./main { expect_output, with_tool }
 
 // With one committee, the share is the same in every period.
 test "what colluders achieve at, and just short of, one third and two thirds" with scenarios {
