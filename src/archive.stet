@@ -265,17 +265,12 @@ fn Archive.count_handover(edit self, signature: Signature<Handover>) -> Bool {
     return false
   }
 
-  edit ledger = @ledgers[committee]
-  if handover.outgoing_start != ledger.latest_term().start { return false }
+  outgoing = @ledgers[committee].latest_term()
+  if handover.outgoing_start != outgoing.start { return false }
 
-  edit tally =
-    @handovers.get_or_insert_by(committee, () => Tally.new(ledger.latest_term(), handover))
+  edit tally = @handovers.get_or_insert_by(committee, () => Tally.new(outgoing, handover))
   tally.add(signature)
-  if not ledger.add_handover(tally) { return false }
-  proof one_more_is_well_founded(@accepted, :handed_over(tally))
-  @accepted = proof_only(@accepted + [Certificate.handed_over(tally)])
-  @drop_tallies(committee)
-  true
+  tally.is_certified() and @extend_chain(:handed_over(tally))
 }
 
 // Returns whether this signature extended the chain.
@@ -301,23 +296,36 @@ fn Archive.count_rescue(edit self, signature: Signature<Call>) -> Bool {
     return false
   }
 
-  edit ledger = @ledgers[committee]
-  if call.handover.outgoing_start != ledger.latest_term().start { return false }
+  if call.handover.outgoing_start != @ledgers[committee].latest_term().start { return false }
 
   edit tallies = @rescues.get_or_insert(committee, Map())
   edit tally = tallies.get_or_insert_by(call, () => Tally.new(call.stand_in.value, call))
   tally.add(signature)
-  if not ledger.add_rescue(tally) { return false }
-  proof one_more_is_well_founded(@accepted, :rescued(tally))
-  @accepted = proof_only(@accepted + [Certificate.rescued(tally)])
-  @drop_tallies(committee)
-  true
+  tally.is_certified() and @extend_chain(:rescued(tally))
 }
 
-// Once a handover has a certificate, its other tallies have to make way for the next handover's.
-fn Archive.drop_tallies(edit self, committee: Committee) {
+// Offers a complete certificate to its committee's ledger, and returns whether that took it.
+fn Archive.extend_chain(edit self, certificate: Certificate) -> Bool {
+  proved require has_signatures(@heard, certificate)
+  proved require is_true_handover(@register.circles, certificate.handover())
+  proved require if certificate is :rescued(tally) {
+    call = tally.statement
+    @calls.has(call)
+      and @ledgers.get(call.stand_in.committee) is some(signing)
+      and signing.terms.has(call.stand_in.value)
+  }
+
+  claim @heard == old @heard and extends(@ledgers, old @ledgers)
+
+  committee = certificate.handover().successor.committee
+  if not @ledgers[committee].add_handover(certificate) { return false }
+  proof one_more_is_well_founded(@accepted, certificate)
+  @accepted = proof_only(@accepted + [certificate])
+
+  // The handover's other tallies have to make way for the next one's.
   @handovers.swap_remove(committee)
   @rescues.swap_remove(committee)
+  true
 }
 
 fn Archive.count_verdict(edit self, signature: Signature<Verdict>) {

@@ -1,6 +1,6 @@
 // The two ways in which a handover is certified.
 import ./circle { Committee, Period, ServerId, Term }
-import ./signing { Tally }
+import ./signing { Tally, is_endorsed }
 import ./statements { Call, Handover }
 
 pub type Certificate =
@@ -26,6 +26,19 @@ pub spec fn Certificate.signers(self) -> [ServerId] {
   match self {
     :handed_over(tally) => tally.signers
     :rescued(tally) => tally.signers
+  }
+}
+
+pub fn Certificate.is_certified(self) -> Bool {
+  claim if result { is_endorsed(@term().members, @signers()) }
+  claim if @term().members.all_distinct(member => member)
+      and is_endorsed(@term().members, @signers()) {
+    result
+  }
+
+  match self {
+    :handed_over(tally) => tally.is_certified()
+    :rescued(tally) => tally.is_certified()
   }
 }
 

@@ -1,3 +1,4 @@
+import ./certificate { Certificate }
 import ./circle { Period, ServerId, Term }
 import ./signing { Key, Tally }
 import ./statements { Call, Game, Handover, Outcome, Verdict }
@@ -31,4 +32,12 @@ pub fn signed_by<T: Equal + Copy>(signers: [ServerId], voters: Term, statement: 
   var tally = Tally.new(voters, statement)
   for signer in signers { tally.add(Key.issue(signer).sign(statement)) }
   tally
+}
+
+pub fn handed_over(signers: [ServerId], voters: Term, statement: Handover) -> Certificate {
+  :handed_over(signed_by(signers, voters, statement))
+}
+
+pub fn rescued(signers: [ServerId], voters: Term, statement: Call) -> Certificate {
+  :rescued(signed_by(signers, voters, statement))
 }

@@ -5,7 +5,7 @@
 import ./certificate { Certificate }
 import ./circle { Period, Term }
 import ./signing { Tally, is_endorsed }
-import ./statements { Call, Game, Handover, Verdict }
+import ./statements { Game, Handover, Verdict }
 
 pub type Ledger {
   pub readonly terms: List<Term>,
@@ -95,60 +95,40 @@ fn Ledger.is_next(self, handover: Handover) -> Bool {
     and handover.successor.start > max(@latest_term().start, @last_result_period)
 }
 
-// Extends the chain, if the certificate is the latest term's.
-pub fn Ledger.add_handover(edit self, certificate: Tally<Handover>) -> ignorable Bool {
-  claim @terms == if result { old @terms + [certificate.statement.successor] } else { old @terms }
-  claim @handovers
-    == if result { old @handovers + [Certificate.handed_over(certificate)] } else { old @handovers }
-  claim identical(@results, old @results)
-
-  // Every valid certificate is accepted, and no other.
-  spec next = certificate.statement.successor
-  spec latest = old @terms[@terms.size - 1]
-  claim result
-    == (certificate.is_certified()
-      and certificate.term == latest
-      and certificate.statement.outgoing_start == latest.start
-      and next.committee == latest.committee
-      and next.start > latest.start
-      and every game, _ in @results { game.period < next.start })
-
-  is_valid = certificate.is_certified()
-    and certificate.term == @latest_term()
-    and @is_next(certificate.statement)
-  if not is_valid { return false }
-  @terms.push(certificate.statement.successor)
-  @handovers.push(:handed_over(certificate))
-  true
+// Whether it's from the latest term, or from the other committee's term that its call names.
+fn Ledger.has_right_signers(self, certificate: Certificate) -> Bool {
+  match certificate {
+    :handed_over(tally) => tally.term == @latest_term()
+    :rescued(tally) => {
+      tally.term == tally.statement.stand_in.value
+        and tally.term.committee != @latest_term().committee
+    }
+  }
 }
 
-// Extends the chain, if the certificate is from the other committee's term that its call names.
-pub fn Ledger.add_rescue(edit self, certificate: Tally<Call>) -> ignorable Bool {
-  spec next = certificate.statement.handover.successor
+// Extends the chain, if the certificate is complete and fits it.
+pub fn Ledger.add_handover(edit self, certificate: Certificate) -> ignorable Bool {
+  spec next = certificate.handover().successor
   claim @terms == if result { old @terms + [next] } else { old @terms }
-  claim @handovers
-    == if result { old @handovers + [Certificate.rescued(certificate)] } else { old @handovers }
+  claim @handovers == if result { old @handovers + [certificate] } else { old @handovers }
   claim identical(@results, old @results)
 
   // Every valid certificate is accepted, and no other.
   spec latest = old @terms[@terms.size - 1]
   claim result
     == (certificate.is_certified()
-      and certificate.term == certificate.statement.stand_in.value
-      and certificate.term.committee != latest.committee
-      and certificate.statement.handover.outgoing_start == latest.start
+      and may_certify(certificate, outgoing: latest)
+      and certificate.handover().outgoing_start == latest.start
       and next.committee == latest.committee
       and next.start > latest.start
       and every game, _ in @results { game.period < next.start })
 
-  call = certificate.statement
   is_valid = certificate.is_certified()
-    and certificate.term == call.stand_in.value
-    and certificate.term.committee != @latest_term().committee
-    and @is_next(call.handover)
+    and @has_right_signers(certificate)
+    and @is_next(certificate.handover())
   if not is_valid { return false }
-  @terms.push(call.handover.successor)
-  @handovers.push(:rescued(certificate))
+  @terms.push(certificate.handover().successor)
+  @handovers.push(certificate)
   true
 }
 

@@ -1,5 +1,5 @@
 import ./circle { Layout, Period }
-import ./helpers { handover, signed_by }
+import ./helpers { handed_over, handover }
 
 expect next_not_behind([false, true, true, false], after: 1) == 3
 expect next_not_behind([false, true, true, false], after: 3) == 0
@@ -33,7 +33,7 @@ fn Scene.admit(edit self, committee: Committee) -> List<(Committee, Period, Comm
 fn Scene.certify(edit self, committee: Committee, due_in: Period) {
   outgoing = copy @ledgers[committee].latest_term()
   next = handover(outgoing, @lookout.register.term_in(committee, due_in))
-  expect @ledgers[committee].add_handover(signed_by(outgoing.members, outgoing, next))
+  expect @ledgers[committee].add_handover(handed_over(outgoing.members, outgoing, next))
 }
 
 test "a handover is called once it has been due for that many periods" {
