@@ -37,11 +37,11 @@ pub type Archive {
     every _, certificate in ledger.results { has_verdict_signatures(@heard, certificate) }
   }
 
-  claim every _, tally in @handovers { has_handover_signatures(@heard, tally) }
+  claim every _, tally in @handovers { has_signatures(@heard, :handed_over(tally)) }
   claim every _, tally in @verdicts { has_verdict_signatures(@heard, tally) }
   claim every _, tallies in @rescues {
     every call, tally in tallies {
-      tally.statement == call and has_call_signatures(@heard, tally)
+      tally.statement == call and has_signatures(@heard, :rescued(tally))
     }
   }
 
@@ -104,37 +104,13 @@ pub type Archive {
 
 pub spec fn has_signatures(messages: [ArchiveMessage], certificate: Certificate) -> Bool {
   match certificate {
-    :handed_over(tally) => has_handover_signatures(messages, tally)
-    :rescued(tally) => has_call_signatures(messages, tally)
-  }
-}
-
-pub spec fn has_handover_signatures(messages: [ArchiveMessage], tally: Tally<Handover>) -> Bool {
-  every signer in tally.signers {
-    any message in messages {
-      message is :handover(signed)
-        and signed.signer == signer
-        and signed.statement == tally.statement
-    }
-  }
-}
-
-pub spec fn has_call_signatures(messages: [ArchiveMessage], tally: Tally<Call>) -> Bool {
-  every signer in tally.signers {
-    any message in messages {
-      message is :rescue(signed) and signed.signer == signer and signed.statement == tally.statement
-    }
+    :handed_over(tally) => tally.has_signatures(signed => messages.has(:handover(signed)))
+    :rescued(tally) => tally.has_signatures(signed => messages.has(:rescue(signed)))
   }
 }
 
 pub spec fn has_verdict_signatures(messages: [ArchiveMessage], tally: Tally<Verdict>) -> Bool {
-  every signer in tally.signers {
-    any message in messages {
-      message is :verdict(signed)
-        and signed.signer == signer
-        and signed.statement == tally.statement
-    }
-  }
+  tally.has_signatures(signed => messages.has(:verdict(signed)))
 }
 
 pub fn Archive.new(founding: Circle) -> Archive {

@@ -2,7 +2,7 @@
 //
 // The guarantee that results are true is `forging_takes_two_thirds_of_that_period`. It rests on
 // `results_are_endorsed_by_real_members`, and holds whatever has become of the chains.
-import ./archive { has_call_signatures, has_handover_signatures, has_verdict_signatures }
+import ./archive { has_signatures, has_verdict_signatures }
 import ./certificate { Certificate, are_well_founded }
 import ./circle { Committee, Period }
 import ./register { register_is_true }
@@ -95,7 +95,7 @@ pub proof fn chains_are_real(run: Simulation, committee: Committee) {
 
   claim every certificate in ledger.handovers {
     if certificate is :handed_over(tally) {
-      has_handover_signatures(run.archive.heard, tally)
+      has_signatures(run.archive.heard, certificate)
         and run.truth.circles.get(tally.statement.successor.start - 1) is some(before)
         and is_endorsed(before.roster(committee), tally.signers)
     }
@@ -124,7 +124,7 @@ pub proof fn rescues_are_called_and_real(run: Simulation, committee: Committee) 
       run.calls.has(call)
         and is_true_handover(run.truth.circles, call.handover.value)
         and stand_in != committee
-        and has_call_signatures(run.archive.heard, tally)
+        and has_signatures(run.archive.heard, certificate)
         and run.truth.circles.get(call.period) is some(circle)
         and circle.has_term(call.stand_in.value)
         and is_endorsed(circle.roster(stand_in), tally.signers)

@@ -53,22 +53,13 @@ pub spec fn Memory.backs(self, tally: Tally<Handover>) -> Bool {
     and tally.term.committee == successor.committee
     and @circles.get(successor.start - 1) is some(before)
     and before.has_term(tally.term)
-    and every signer in tally.signers {
-      any message in @heard {
-        message is :handover(signed)
-          and signed.signer == signer
-          and signed.statement == tally.statement
-      }
-    }
+    and tally.has_signatures(signed => @heard.has(:handover(signed)))
 }
 
 // The tally is among the members that its call names, whose signatures it has heard.
 pub spec fn Memory.backs_rescue(self, tally: Tally<Call>) -> Bool {
-  tally.term == tally.statement.stand_in.value and every signer in tally.signers {
-    any message in @heard {
-      message is :rescue(signed) and signed.signer == signer and signed.statement == tally.statement
-    }
-  }
+  tally.term == tally.statement.stand_in.value
+    and tally.has_signatures(signed => @heard.has(:rescue(signed)))
 }
 
 // More than two thirds of the outgoing members signed a true handover, or of a stand-in that the

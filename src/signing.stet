@@ -51,6 +51,11 @@ pub fn Tally.add<T: Equal>(edit self, signature: Signature<T>) {
   }
 }
 
+// Each signer's signature on this very statement was heard.
+pub spec fn Tally.has_signatures<T>(self, was_heard: fn(Signature<T>) -> Bool) -> Bool {
+  every signer in @signers { was_heard(Signature { signer, statement: @statement }) }
+}
+
 // A tally that's certified is the statement's certificate.
 pub fn Tally.is_certified(self) -> Bool {
   claim if result { is_endorsed(@term.members, @signers) }
