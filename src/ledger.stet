@@ -63,16 +63,6 @@ pub fn Ledger.new(take founders: Term) -> Ledger {
 
 pub fn Ledger.latest_term(self) -> read Term { @terms[@terms.size - 1] }
 
-// The handovers that were due in `period` or later.
-pub fn Ledger.handovers_from(self, period: Period) -> [Certificate] {
-  first = @handovers.partition_point(certificate => certificate.handover().successor.start < period)
-  @handovers[first..]
-}
-
-pub fn Ledger.rescue_count(self, due_from: Period) -> Size {
-  @handovers_from(due_from).count(certificate => certificate is :rescued(_))
-}
-
 pub fn Ledger.has_reached(self, term: Term) -> Bool {
   claim if result { @terms.has(term) }
 

@@ -1,38 +1,14 @@
 // Words what happened in a simulation.
 import unicode
 import ./circle { Committee, Period }
-import ./guarantees { forging_takes_two_thirds_of_that_period }
+import ./figures { CommitteeFigures, Figures }
 import ./shares { Share }
 import ./simulation { Scenario, Simulation }
 import ./truth { is_compromised }
-import ./statements { Played }
-
-// How the archive's result compares with the game that was played.
-table Fate  | label: Str {
-  genuine   | "true"
-  forged    | "forged"
-  undecided | "undecided"
-}
-
-fn fate_of(run: Simulation, played: Played) -> Fate {
-  // No game is counted as forged unless its committee was compromised in that period.
-  spec game = played.game
-  spec is_safe = run.played.has(played)
-    and not is_compromised(run.truth.circles, run.scenario.colluders, game.committee, game.period)
-  claim if is_safe { result != :forged }
-
-  prove if is_safe {
-    (run.archive.outcome_of(game) else played.outcome) == played.outcome
-  } by {
-    forging_takes_two_thirds_of_that_period(run, game)
-  }
-
-  recorded = run.archive.outcome_of(played.game) else return :undecided
-  if recorded == played.outcome { :genuine } else { :forged }
-}
 
 pub fn summary(run: Simulation) -> Text {
-  "{heading(run.scenario)}\n{committee_table(run)}\n{totals(run)}"
+  figures = Figures.of(run)
+  "{heading(run.scenario)}\n{committee_table(run, figures)}\n{totals(run, figures)}"
 }
 
 fn heading(scenario: Scenario) -> Text {
@@ -46,28 +22,46 @@ fn heading(scenario: Scenario) -> Text {
     + (scenario.warmup.map(period => "counted from period {period}\n") else "")
 }
 
-fn committee_table(run: Simulation) -> Text {
-  has_rescues = run.scenario.rescue_after is not none
-  first = run.scenario.counted_from()
-  var titles: List<Text> = ["committee", "size", "handovers"]
-  if has_rescues { titles.push("rescued") }
-  titles.append(["worst share", "in period"])
-  var rows: List<List<Text>> = [titles + Fate.all.map(fate => "{fate.label}") + ["status"]]
-  for committee, watch in run.watches {
-    ledger = run.archive.ledgers[committee]
-    var figures: List<Text> = [
-      "{committee}",
-      "{run.circle.members(committee).size}",
-      "{ledger.handovers_from(first).size}",
-    ]
-    if has_rescues { figures.push("{ledger.rescue_count(due_from: first)}") }
-    figures.append([describe(watch.worst), "{watch.worst_in}"])
-    games = run.counted_games().filter(played => played.game.committee == committee)
-    counts = Fate.all.map(fate => "{games.count(played => fate_of(run, played) == fate)}")
-    rows.push(figures + counts + [status(run, committee)])
+table Column  | title: Str    | align: unicode.Align {
+  committee   | "committee"   | :right
+  members     | "size"        | :right
+  handovers   | "handovers"   | :right
+  rescued     | "rescued"     | :right
+  worst_share | "worst share" | :right
+  worst_in    | "in period"   | :right
+  genuine     | "true"        | :right
+  forged      | "forged"      | :right
+  undecided   | "undecided"   | :right
+  status      | "status"      | :left
+}
+
+fn Column.is_shown(self, scenario: Scenario) -> Bool {
+  self != :rescued or scenario.rescue_after is not none
+}
+
+fn Column.cell(self, run: Simulation, committee: Committee, figures: CommitteeFigures) -> Text {
+  match self {
+    :committee => "{committee}"
+    :members => "{run.circle.members(committee).size}"
+    :handovers => "{figures.handovers}"
+    :rescued => "{figures.rescued}"
+    :worst_share => describe(run.watches[committee].worst)
+    :worst_in => "{run.watches[committee].worst_in}"
+    :genuine => "{figures.genuine}"
+    :forged => "{figures.forged}"
+    :undecided => "{figures.undecided}"
+    :status => status(run, committee)
+  }
+}
+
+fn committee_table(run: Simulation, figures: Figures) -> Text {
+  columns = Column.all.filter(column => column.is_shown(run.scenario))
+  var rows: List<List<Text>> = [columns.map(column => "{column.title}")]
+  for committee, own in figures.committees {
+    rows.push(columns.map(column => column.cell(run, committee, own)))
   }
 
-  unicode.format_table(rows, List.filled(titles.size + Fate.all.size, unicode.Align.right))
+  unicode.format_table(rows, columns.map(column => column.align))
 }
 
 // The percentage is rounded down, so that it never overstates a share.
@@ -118,30 +112,25 @@ fn compromised_count(run: Simulation) -> Size {
   count
 }
 
-fn totals(run: Simulation) -> Text {
+fn totals(run: Simulation, figures: Figures) -> Text {
   compromised = compromised_count(run)
-  games = run.counted_games()
-  results =
-    Fate.all.map(fate => "{games.count(played => fate_of(run, played) == fate)} {fate.label}")
+  genuine = figures.committees.sum(own => own.genuine)
+  forged = figures.committees.sum(own => own.forged)
+  undecided = figures.committees.sum(own => own.undecided)
   traffic = run.network.traffic
   "compromised: {compromised} of {run.watches.size.with_noun("committee", "committees")}\n"
-    + "results: {results.join(", ")}\n"
-    + rescue_lines(run)
+    + "results: {genuine} true, {forged} forged, {undecided} undecided\n"
+    + (if run.scenario.rescue_after is none { "" } else { rescue_lines(figures) })
     + "network: {traffic.sent} sent, {traffic.lost} lost, {traffic.repeated} repeated, "
     + "in {run.network.now} ms\n"
 }
 
-fn rescue_lines(run: Simulation) -> Text {
-  lookout = run.lookout else return ""
-  first = run.scenario.counted_from()
-  called = run.calls.count(call => call.period >= first)
-  accepted = run.archive.ledgers.sum(ledger => ledger.rescue_count(due_from: first))
-  var lines = "rescues: {called} called, {accepted} accepted\n"
-  periods = lookout.all_behind_in.count(period => period >= first)
-  if periods > 0 {
-    lines.add(
-      "no stand-in: every committee was behind in {periods.with_noun("period", "periods")}\n"
-    )
+fn rescue_lines(figures: Figures) -> Text {
+  accepted = figures.committees.sum(own => own.rescued)
+  var lines = "rescues: {figures.calls} called, {accepted} accepted\n"
+  if figures.periods_without_stand_in > 0 {
+    periods = figures.periods_without_stand_in.with_noun("period", "periods")
+    lines.add("no stand-in: every committee was behind in {periods}\n")
   }
 
   lines

@@ -3,7 +3,7 @@ import server/scenarios { run_command }
 import ./circle { Rule }
 import ./coalition { Tactic }
 import ./main { arguments_for, with_tool }
-import ./model { Story, rescue_scenario, small_scenario, with_warmup }
+import ./model { Fate, Story, rescue_scenario, small_scenario, with_warmup }
 
 // What the report should show of one committee, from the period `from` on.
 data Expected { committee: Size, story: Story, from: Int, rescued: Size? }
@@ -19,7 +19,7 @@ fn Expected.of(run: Simulation, committee: Size, story: Story) -> Expected {
   Expected { committee, story, from, rescued: run.scenario.rescue_after.map(_ => Size(rescued)) }
 }
 
-fn Expected.games(self, fate: model.Fate) -> Int {
+fn Expected.games(self, fate: Fate) -> Int {
   @story.fates.count((game, met) => met == fate and game.period >= @from)
 }
 
@@ -29,7 +29,7 @@ fn Expected.row(self) -> Text {
   var row = "{@committee} {@story.rosters[@story.rosters.size - 1].size} {handovers} "
   if @rescued is some(count) { row.add("{count} ") }
   row.add("{expected_worst_share(@story)} {@story.worst_in} ")
-  for fate in model.Fate.all { row.add("{@games(fate)} ") }
+  for fate in Fate.all { row.add("{@games(fate)} ") }
   row + expected_status(@story)
 }
 
@@ -65,7 +65,7 @@ fn compromised_line(committees: [Expected]) -> Text {
 }
 
 fn results_line(committees: [Expected]) -> Text {
-  games = model.Fate.all.map(fate => committees.sum(expected => expected.games(fate)))
+  games = Fate.all.map(fate => committees.sum(expected => expected.games(fate)))
   "results: {games[0]} true, {games[1]} forged, {games[2]} undecided"
 }
 

@@ -151,11 +151,6 @@ pub fn Simulation.played_in(self, period: Period) -> [Played] {
   @played[period * @scenario.games_per_period..(period + 1) * @scenario.games_per_period]
 }
 
-// The games that were played after the warm-up.
-pub fn Simulation.counted_games(self) -> [Played] {
-  @played[@scenario.counted_from() * @scenario.games_per_period..]
-}
-
 pub fn Simulation.calls_in(self, period: Period) -> [Call] {
   first = @calls.partition_point(call => call.period < period)
   @calls[first..@calls.partition_point(call => call.period <= period)]
