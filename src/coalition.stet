@@ -62,7 +62,19 @@ pub fn Coalition.next_to_rejoin(self, circle: Circle, shares: [Share]) -> Server
   weakest
 }
 
-pub fn Coalition.answer_handover(
+// Answers each handover that the join between these two circles makes due.
+pub fn Coalition.answer_join(edit self, before: Circle, after: Circle, edit outbox: List<Letter>) {
+  claim @size() == (old self).size()
+  claim @signed_additions(old outbox, outbox)
+
+  for committee in 0..after.layout.committees {
+    if after.has_new_term(committee) {
+      @answer_handover(before.term(committee), after.term(committee), edit outbox)
+    }
+  }
+}
+
+fn Coalition.answer_handover(
   edit self,
   outgoing: Term,
   successor: Term,

@@ -35,6 +35,17 @@ pub spec fn Letter.carries(self, call: Call) -> Bool {
   self is :to_server(_, :call(carried)) | :to_archive(:call(carried)) and carried == call
 }
 
+// A join goes to each of the servers, and to the archive.
+pub fn publish_join(join: Join, server_count: Size, edit outbox: List<Letter>) {
+  claim every letter in outbox {
+    (old outbox).has(letter)
+      or (letter is :to_server(_, :join(carried)) | :to_archive(:join(carried)) and carried == join)
+  }
+
+  for server in 0..server_count { outbox.push(:to_server(server, :join(join))) }
+  outbox.push(:to_archive(:join(join)))
+}
+
 // A signature on a handover goes to each incoming member, and to the archive.
 pub fn publish_handover(signature: Signature<Handover>, edit outbox: List<Letter>) {
   for member in signature.statement.successor.members {

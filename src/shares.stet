@@ -65,3 +65,14 @@ pub fn Watch.observe(edit self, share: Share) {
 
   if @compromised_in is none and share.is_compromised() { @compromised_in = @period }
 }
+
+// Gives each committee's watch its share of the next period.
+pub fn observe_all(edit watches: [Watch], shares: [Share]) {
+  require shares.size == watches.size
+  claim every committee, watch in watches {
+    watch.history == (old watches)[committee].history + [shares[committee]]
+      and watch.counted_from == (old watches)[committee].counted_from
+  }
+
+  for committee, edit watch in watches { watch.observe(shares[committee]) }
+}

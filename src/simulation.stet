@@ -7,11 +7,11 @@ import ./circle { Circle, Committee, Divisions, Join, Layout, Period, ServerId }
 import ./coalition { Coalition, Tactic }
 import ./lookout { Lookout, Patience }
 import ./memory { honest_server_sends_only_truth }
-import ./messages { Letter, publish_call }
+import ./messages { Letter, publish_call, publish_join }
 import ./network { Conditions, Network, Time }
 import ./register { register_is_true }
 import ./server { Server }
-import ./shares { Share, Watch }
+import ./shares { Share, Watch, observe_all }
 import ./signing { Key }
 import ./statements { Call, Game, Outcome, Played }
 import ./truth { Truth, is_compromised, is_part_of, is_true_call }
@@ -204,29 +204,36 @@ fn Simulation.readmit_colluder(edit self) {
   @begin_period(@coalition.next_to_rejoin(@circle, shares_of(@circle, @scenario.colluders)))
 }
 
+// Nothing is delivered in here, so no node can act between one step and the next.
 fn Simulation.begin_period(edit self, joiner: ServerId) {
   join = Join { period: @circle.period + 1, server: joiner, seed: @beacon.next() }
-  next = @circle.after(join)
-  var outbox = List.filled_by(next.server_count(), id => Letter.to_server(id, :join(join)))
-  outbox.push(:to_archive(:join(join)))
-  shares = shares_of(next, @scenario.colluders)
-  for committee, share in shares {
-    invariant @watches.size == old @watches.size
-    invariant every at, watch in @watches {
-      watch.history
-        == if at < committee {
-          (old @watches)[at].history + [shares[at]]
-        } else {
-          (old @watches)[at].history
-        }
-    }
+  before = copy @circle
 
-    @watches[committee].observe(share)
-    if next.has_new_term(committee) {
-      @coalition.answer_handover(@circle.term(committee), next.term(committee), edit outbox)
-    }
+  // This comes first, since a join or a call may be sent only once it's part of the run's truth.
+  calls = @record_period(join)
+
+  // The network draws each letter's delay and losses as it's sent. So the rules would hold in any
+  // order of these three, but a seed would no longer give the same run.
+  var outbox = List<Letter>()
+  publish_join(join, @circle.server_count(), edit outbox)
+  @coalition.answer_join(before, @circle, edit outbox)
+  for call in calls {
+    invariant every letter in outbox { @truth.allows(letter) }
+
+    publish_call(call, edit outbox)
   }
 
+  @send_all(outbox)
+}
+
+// Moves the simulator's own records on to the join's period, and returns the calls that go out with
+// it. None of this sends or draws anything, and a Simulation's claims need it all to move together.
+fn Simulation.record_period(edit self, join: Join) -> List<Call> {
+  claim @joins.has(join) and every call in result { @calls.has(call) }
+
+  @joins.push(join)
+  @circle = @circle.after(join)
+  observe_all(edit @watches, shares_of(@circle, @scenario.colluders))
   calls = if edit @lookout is some(lookout) {
     lookout.make_calls(join, @archive.ledgers)
   } else {
@@ -234,25 +241,14 @@ fn Simulation.begin_period(edit self, joiner: ServerId) {
   }
 
   @calls.extend(calls)
-  @joins.push(join)
-  spec circles = @truth.circles.with_entry(next.period, next)
+  spec circles = @truth.circles.with_entry(@circle.period, @circle)
   @truth = proof_only(Truth { ..@truth, circles, joins: @joins, calls: @calls })
-  @circle = next
   prove @truth.extends(old @truth)
   prove if @lookout is some(lookout) { is_part_of(lookout.register.circles, @truth.circles) } by {
     if @lookout is some(lookout) { register_is_true(lookout.register, @truth) }
   }
 
-  @send_all(outbox)
-  for call in calls { @send_call(call) }
-}
-
-fn Simulation.send_call(edit self, call: Call) {
-  proved require @calls.has(call)
-
-  var outbox = List<Letter>()
-  publish_call(call, edit outbox)
-  @send_all(outbox)
+  calls
 }
 
 // Games go to the committees in turn.
