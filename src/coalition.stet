@@ -1,6 +1,6 @@
 // The colluders, who act as one. They see the whole circle and each game at once, and hold each
 // other's keys, but they can't sign for an honest server or foresee the shared randomness.
-import ./circle { Circle, Committee, Period, ServerId, Term }
+import ./circle { Circle, Committee, ServerId, Term }
 import ./messages { Letter, publish_handover }
 import ./shares { Share }
 import ./signing { Key, is_quorum }
@@ -14,9 +14,9 @@ pub type Tactic =
 pub type Coalition {
   tactic: Tactic,
   keys: List<Key>,
-  // The period in which they handed each committee to themselves, as a quorum of it. The archive
-  // refuses that unless their list is the true one, and they sign none of its later handovers.
-  pub readonly usurped: Map<Committee, Period> = Map(),
+  // The committees that they've handed to themselves, as a quorum of each. The archive refuses that
+  // unless their list is the true one, and they sign none of those committees' later handovers.
+  usurped: Set<Committee> = Set(),
 }
   claim every server, key in @keys { key.server == server }
 
@@ -96,7 +96,7 @@ fn Coalition.try_to_usurp(edit self, outgoing: Term, successor: Term, edit outbo
   colluders = outgoing.members.filter(member => @has(member))
   @sign_handover(outgoing, Term { ..successor, members: Frozen.of(colluders) }, edit outbox)
   if is_quorum(colluders.size, outgoing.members.size) {
-    @usurped[outgoing.committee] = successor.start
+    @usurped.add(outgoing.committee)
   } else {
     @sign_handover(outgoing, successor, edit outbox)
   }

@@ -1,5 +1,6 @@
 // Compares whole runs with the plain model in model.tests.
 import ./circle { Rule }
+import ./coalition { check_usurpations }
 import ./model {
   Story, capture_scenario, is_over_two_thirds, rescue_scenario, small_scenario, with_extreme_period,
   with_warmup,
@@ -26,7 +27,6 @@ fn check_committee(run: Simulation, committee: Size, story: Story) {
     expect run.archive.ledgers[committee].handovers[at - 1] is :rescued(_)
   }
 
-  expect run.coalition.usurped.get(committee) == story.usurped_in
   watch = run.watches[committee]
   expect watch.worst_in == story.worst_in
   expect (watch.worst.dishonest, watch.worst.members)
@@ -80,6 +80,7 @@ fn check_against_model(scenario: Scenario) {
 
   stories = model.stories(simulation)
   check_joiners(simulation, stories)
+  check_usurpations(simulation, stories)
   for committee, story in stories { check_committee(simulation, committee, story) }
 }
 
