@@ -11,7 +11,10 @@ pub type Ledger {
   pub readonly terms: List<Term>,
   pub readonly handovers: List<Certificate>,  // handovers[i] leads from terms[i] to the next
   pub readonly results: Map<Game, Tally<Verdict>>,
-  pub readonly last_result_period: Period,
+  // This is only for refusing a backdated handover, which the archive never offers. It stays
+  // because a ledger doesn't see the circle, and has no other way to keep its claim that each
+  // result comes from the term that serves in the game's period.
+  last_result_period: Period,
 }
   claim @terms.size == @handovers.size + 1 and @terms[0].start == 0
 
