@@ -235,7 +235,7 @@ fn Archive.count_handover(edit self, signature: Signature<Handover>) -> Bool {
 
   handover = signature.statement
   committee = handover.successor.committee
-  if committee >= @ledgers.size or not @register.confirms(handover) { return false }
+  if committee >= @ledgers.size or not @register.confirms_handover(handover) { return false }
   if handover.outgoing_start > @ledgers[committee].latest_term().start {
     @put_off(:handover(signature), until: :term(committee, handover.outgoing_start))
     return false

@@ -25,7 +25,7 @@ pub proof fn forging_takes_two_thirds_of_that_period(run: Simulation, game: Game
 
   // A game that has a result was played, and ended so.
   claim if run.archive.ledgers[game.committee].results.get(game) is some(certificate) {
-    run.truth.confirms(certificate.statement) or is_captured(run, game)
+    run.truth.confirms_verdict(certificate.statement) or is_captured(run, game)
   }
 
   // It ended in no other way.

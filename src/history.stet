@@ -73,7 +73,7 @@ pub fn trace(run: Simulation, played: Played) -> Text {
     }
   }
 
-  text.add(describe_chain(ledger, ledger.find_term(game.period)))
+  text.add(describe_chain(ledger, ledger.term_position(game.period)))
   text.add("period {game.period}: {describe_game(run, played)}\n")
   if ledger.results.get(game) is some(certificate) {
     text.add("endorsers: {listed(certificate.signers.sorted())}\n")
@@ -89,7 +89,7 @@ fn last_terms_relied_on(ledgers: [Ledger], game: Game) -> List<Size?> {
   var needed: List<(Committee, Period)> = [(game.committee, game.period)]
   while needed.pop() is some((committee, period)) {
     seen = lasts[committee] else 0
-    last = max(seen, ledgers[committee].find_term(period))
+    last = max(seen, ledgers[committee].term_position(period))
     lasts[committee] = last
     for certificate in ledgers[committee].handovers[seen..last] {
       if certificate is :rescued(tally) { needed.push((tally.term.committee, tally.term.start)) }

@@ -69,12 +69,12 @@ pub fn Ledger.latest_term(self) -> read Term { @terms[@terms.size - 1] }
 pub fn Ledger.has_reached(self, term: Term) -> Bool {
   claim if result { @terms.has(term) }
 
-  @terms[@find_term(term.start)] == term
+  @terms[@term_position(term.start)] == term
 }
 
 // The position in `terms` of the term that serves in `period`, as far as this ledger knows. It's
 // also the number of handovers that lead to that term.
-pub fn Ledger.find_term(self, period: Period) -> Size {
+pub fn Ledger.term_position(self, period: Period) -> Size {
   claim result < @terms.size and serves_in(@terms, @terms[result], period)
 
   @terms.find_last_where(term => term.start <= period) else panic("the founders begin in period 0")
@@ -143,7 +143,7 @@ pub fn Ledger.add_result(edit self, certificate: Tally<Verdict>) -> ignorable Bo
 
   game = certificate.statement.game
   is_valid = certificate.is_certified()
-    and certificate.term == @terms[@find_term(game.period)]
+    and certificate.term == @terms[@term_position(game.period)]
     and certificate.statement.term_start == certificate.term.start
     and game.committee == certificate.term.committee
     and not @results.has(game)

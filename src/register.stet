@@ -88,7 +88,7 @@ pub fn Register.handover_after(self, committee: Committee, period: Period) -> Ha
 }
 
 // Whether the handover is from a real term to the very next, and is dated when that began.
-pub fn Register.confirms(self, handover: Handover) -> Bool {
+pub fn Register.confirms_handover(self, handover: Handover) -> Bool {
   require handover.successor.committee < @circle.layout.committees
   require handover.successor.start <= @circle.period
   claim result == is_true_handover(@circles, handover)
@@ -107,7 +107,7 @@ pub fn Register.confirms_call(self, call: Call) -> Bool {
   proof layout_lasts(self, call.period)
   call.handover.successor.committee < @circle.layout.committees
     and call.stand_in.committee < @circle.layout.committees
-    and @confirms(call.handover)
+    and @confirms_handover(call.handover)
     and @term_in(call.stand_in.committee, call.period) == call.stand_in.value
 }
 

@@ -185,7 +185,7 @@ fn Server.reshuffle(edit self, join: Join, edit outbox: List<Letter>) {
   if @key.server < next.server_count() and next.has_new_term(next.committee_of(@key.server)) {
     joined = next.term(next.committee_of(@key.server))
     seat = Seat.in_term(joined)
-    @pauses[seat] = Pause.before(joined, find_term(@circle, joined.committee, outgoing))
+    @pauses[seat] = Pause.before(joined, term_sharing_members(@circle, joined.committee, outgoing))
     @seats.push(seat)
     @term = joined
   }
@@ -194,13 +194,13 @@ fn Server.reshuffle(edit self, join: Join, edit outbox: List<Letter>) {
   @circle = next
   prove @memory.extends(old @memory)
   if outgoing is some(ended) and @circle.has_new_term(ended.committee) {
-    successor = find_term(@circle, ended.committee, @term)
+    successor = term_sharing_members(@circle, ended.committee, @term)
     @assign(Seat.in_term(ended), :hand_over(successor), edit outbox)
   }
 }
 
 // The committee's term on that circle. If that's the `known` one, it shares its list of members.
-fn find_term(circle: Circle, committee: Committee, known: Term?) -> Term {
+fn term_sharing_members(circle: Circle, committee: Committee, known: Term?) -> Term {
   if known is some(term) and term.committee == committee { term } else { circle.term(committee) }
 }
 

@@ -23,7 +23,7 @@ fn check_committee(run: Simulation, committee: Size, story: Story) {
   terms = run.archive.ledgers[committee].terms
   expect terms.map(term => (term.start, term.members.value)) == story.chain
   for due_in in story.rescued_in {
-    at = run.archive.ledgers[committee].find_term(due_in)
+    at = run.archive.ledgers[committee].term_position(due_in)
     expect run.archive.ledgers[committee].handovers[at - 1] is :rescued(_)
   }
 

@@ -100,7 +100,7 @@ pub spec fn Truth.extends(self, earlier: Truth) -> Bool {
 }
 
 // The game ended so, and the verdict names the term that served in its period.
-pub spec fn Truth.confirms(self, verdict: Verdict) -> Bool {
+pub spec fn Truth.confirms_verdict(self, verdict: Verdict) -> Bool {
   @played.has(Played { game: verdict.game, outcome: verdict.outcome })
     and @circles.get(verdict.game.period) is some(circle)
     and circle.term_starts.get(verdict.game.committee) == verdict.term_start
@@ -118,7 +118,8 @@ pub spec fn Truth.allows(self, letter: Letter) -> Bool {
     :to_server(_, :rescue(signed)) | :to_archive(:rescue(signed)) => {
       signed.signer < @colluders or @calls.has(signed.statement)
     }
-    :to_archive(:verdict(signed)) => signed.signer < @colluders or @confirms(signed.statement)
+    :to_archive(:verdict(signed)) =>
+      signed.signer < @colluders or @confirms_verdict(signed.statement)
   }
 }
 
