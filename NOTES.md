@@ -22,40 +22,36 @@ None.
 - The founders are spaced evenly around the circle in a random order. There can't be more committees than founders.
 - A rejoin is one period, in which the colluder both leaves and joins. Honest servers never leave, and later newcomers are all honest.
 - The colluders are the lowest-numbered servers. Of those who sit where their share is smallest, the lowest-numbered one rejoins. With no colluders, `--rejoins` is ignored.
-- A committee needs a handover only if its members changed, and not if they merely moved within its arc.
+- A committee needs no handover if its members merely moved within its arc.
 - A join pauses only the committees whose members it changes. The others go on voting.
-- Games go to the committees in turn, beginning in period 0. A game belongs to the members of its own period, even if it reaches them after they've moved on.
+- A game belongs to the members of its own period, even if it reaches them after they've moved on.
 - An undecided game gets no second vote, even if its committee recovers.
 - Joins, game reports and calls aren't signed.
 - The archive hears of each join as a server does, by one message, which the `network:` line counts. It sends none.
 - A handover that the archive refuses is neither counted nor traced.
 - A signature that reaches the archive ahead of a join counts once the joins up to its period have arrived.
-- A committee that can't certify a handover is stalled. It keeps its turn of the games, which all go undecided unless it's rescued. Its status says "stalled" only if a handover is still missing at the end.
-- A committee that a rejoin leaves empty has a share of zero, and can't certify its next handover itself.
-- The report's sizes and shares are those of the true circle, even for a committee that's stalled. Percentages are rounded down, and of equal worst shares the earliest is shown.
-- A lost message is sent again until it's acknowledged, and a run ends when all have arrived. So `--loss` has to be below 100.
+- A stalled committee keeps its turn of the games.
+- A committee that a rejoin leaves empty has a share of zero.
+- The report's sizes and shares are those of the true circle, even for a committee that's stalled. Percentages are rounded down.
+- A lost message is sent again until it's acknowledged, so `--loss` has to be below 100.
 - The exit code is 0 for a finished run, whatever became of the committees, 1 if the report couldn't be written in full, and 2 for bad options.
 
 With `--rescue N`, where N is at least 1:
 - Just before the join of period P, a committee is *behind* if the oldest handover missing from its chain in the archive was due in period P − N or earlier. That's so even if the archive hasn't yet heard of the join that made it due.
 - With that join, each committee that's behind gets one *call*, for that handover alone. Nothing is called after the last join.
-- The call's *stand-in* is the next committee by number, wrapping round, that isn't behind, even if it's compromised or empty. A further call for the same handover searches on from the last stand-in, and may come round to it again. If every committee is behind, there's no call.
+- The call's *stand-in* is the next committee by number, wrapping round, that isn't behind, even if it's compromised or empty. A further call for the same handover searches on from the last stand-in, and may come round to it again.
 - A call is one message to the archive, and one to each server that's in the stand-in in period P, or among the handover's incoming members, or both.
 - Each honest member of the stand-in's period P term signs each call once, even if it has moved on or the rescue is no longer needed. It first waits for the handover to that term. The signature goes to each incoming member and to the archive.
 - More than two thirds of that term certify the handover, and the incoming members then do all that they had put off. Signatures on different calls never add up, with each other or with the outgoing members'.
 - The archive keeps the first certificate that it can accept for a handover, of either kind. A signature waits if it's ahead of its call, or of either committee's chain. If one message makes two certificates acceptable, either may be kept.
 - No tactic signs a call.
-- The table's `rescued` column counts the handovers accepted from a stand-in, and `handovers` includes them. The `rescues:` line counts the calls and those handovers.
-- If there were periods in which every committee was behind, even a lone one, the next line counts them: `no stand-in: every committee was behind in 1,200 periods`, or `in 1 period`. Otherwise there's no such line.
+- The `no stand-in:` line follows the `rescues:` line, even for a lone committee. It reads `no stand-in: every committee was behind in 1,200 periods`, or `in 1 period`.
 - `--log` lists the calls right after their join, in order of committee.
 - Before a game's own chain, `--trace` shows every other chain on which that rests, directly or through further rescues. Each appears once, in order of committee, from its founders to the last term relied on.
 
 With `--warmup N`:
 - N is from 0 to the run's last period, which is the number of joins, so ignored `--rejoins` don't count. Anything else is refused before the run, as a bad option.
 - The heading's third line is `counted from period N`, with no commas in the number.
-- The table and `results:` count the games played in period N or later.
 - `handovers` and `rescued` count the accepted handovers that were due in period N or later, whenever they were called or accepted.
 - The worst share is the largest from period N on, and of equals the earliest of those. Period N counts even if the members didn't change then.
 - `rescues:` counts the calls made in period N or later, whichever handover they're for. Its `accepted` is the total of the `rescued` column, so it leaves out a rescue of a handover that was due in the warm-up, even if its call is counted.
-- `no stand-in:` counts only the periods from N on, and is left out if there are none.
-- `--log` begins with period N's line.

@@ -65,3 +65,23 @@ expect_line forged '^1482$'
 expect_line backlog '^results: 621 true, 0 forged, 0 undecided$'
 expect_line backlog '^network: .* in 166613 ms$'
 expect_line default '^network: .* in 62444 ms$'
+
+# README.md's first example, and the same run under the cuckoo rule.
+example="--servers 128 --committees 4 --regions 8 --colluders 16 --rejoins 100"
+"$PROGRAM" $example --rule random > example
+diff - example <<'END'
+128 founders in 4 committees, random rule, seed 1
+16 colluders (lie), 100 rejoins, 20 honest newcomers
+
+committee  size  handovers    worst share  in period  true  forged  undecided  status
+        0    33         53   7/35 = 20.0%         12    31       0          0  sound
+        1    35         49   4/33 = 12.1%         11    30       0          0  sound
+        2    48         36  16/45 = 35.5%         46    24       0          6  COMPROMISED in period 43
+        3    32         32   3/32 =  9.3%          0    30       0          0  sound
+
+compromised: 1 of 4 committees
+results: 115 true, 0 forged, 6 undecided
+network: 267048 sent, 13291 lost, 12717 repeated, in 12303 ms
+END
+"$PROGRAM" $example > shuffled
+expect_line shuffled '^compromised: 0 of 4 committees$'
