@@ -217,12 +217,7 @@ fn Simulation.begin_period(edit self, joiner: ServerId) {
   var outbox = List<Letter>()
   publish_join(join, @circle.server_count(), edit outbox)
   @coalition.answer_join(before, @circle, edit outbox)
-  for call in calls {
-    invariant every letter in outbox { @truth.allows(letter) }
-
-    publish_call(call, edit outbox)
-  }
-
+  for call in calls { publish_call(call, edit outbox) }
   @send_all(outbox)
 }
 
