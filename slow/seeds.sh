@@ -1,5 +1,5 @@
 #!/bin/sh
-# Takes about four minutes: stet build && PROGRAM=tmp/main slow/seeds.sh
+# Takes about five minutes: stet build && PROGRAM=tmp/main slow/seeds.sh
 # The default run has no compromised committee, but README.md warns that many other seeds do.
 set -eu
 
