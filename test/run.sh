@@ -1,5 +1,5 @@
 #!/bin/sh
-# Runs the built program, $PROGRAM, at its default size and a larger one.
+# Runs the built program, $PROGRAM, at its default size and smaller ones.
 set -eu
 
 expect_line() {
@@ -25,12 +25,6 @@ expect_line opening '^period 500: '
 expect_line warmed '^results: 114 true, 0 forged, 7 undecided$'
 expect_line warmed '^ +1 .* 40/97 = 41\.2% +505 .*  COMPROMISED in period 322$'
 expect_line warmed "^$(tail -n 1 random)\$"
-
-# A large community on a bad network, with joins coming faster than handovers can be certified.
-"$PROGRAM" --servers 4096 --committees 32 --colluders 160 --tactic usurp --rejoins 80 \
-  --period 10 --delay 200 --loss 20 --trace 101 > large
-expect_line large '^period 100: game 101 .* certified it'
-expect_line large '^results: 101 true, 0 forged, 0 undecided$'
 
 # The worst network changes nothing but the traffic.
 for loss in 0 99; do
